@@ -1,0 +1,25 @@
+# Notes
+
+## Open questions
+- **What counts as a pour, for par?** Here, every move of water does: a fill, a pour, an emptying
+  and a serving are one pour each.
+- **When has a vessel outgrown its usefulness?** Here, when it's enchanted and bigger than all the
+  water that's left, so that it can never brim again. The player is also warned when one growth is
+  what made the puzzle hopeless.
+- **Do villagers queue?** Here they don't. They may be served in any order.
+
+## Rules that must always hold
+1. No cup of water appears or vanishes, even when a vessel grows.
+2. A pour stops exactly when its source is empty or its receiver is full.
+3. An enchanted vessel grows each time I fill it to the brim, and at no other time. An ordinary one
+   never grows, and nothing ever shrinks.
+4. A villager is served once, with exactly the amount that they asked for.
+5. I'm never told that a position is hopeless while there's still a way to win.
+6. Par can be made, and can't be beaten.
+7. A vessel that I'm told can never brim again never does.
+
+## Other rules
+- The spring is a source like any other. If it runs dry during a fill, the vessel keeps what it got.
+- A vessel grows after the pour has stopped, so that pour doesn't run on into the new room. Topping
+  it up afterward is another brimming.
+- A move that would shift no water is refused, and isn't counted.
