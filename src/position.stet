@@ -43,6 +43,25 @@ fn Vessel.receive(edit self, offered: Cups) -> Cups {
 
 pub fn Position.is_won(self) -> Bool { @villagers.all(villager => villager.is_served) }
 
+// The water that can still be used: what's in the spring and the vessels.
+pub fn Position.water_left(self) -> Int {
+  claim result == @usable_water()
+
+  @spring + @vessels.sum(vessel => vessel.water)
+}
+
+pub fn Position.water_wanted(self) -> Int {
+  claim result == @thirst()
+
+  @villagers.sum(villager => if villager.is_served { 0 } else { villager.wants })
+}
+
+pub spec fn Position.usable_water(self) -> Int { @spring + @vessels.sum(vessel => vessel.water) }
+
+pub spec fn Position.thirst(self) -> Int {
+  @villagers.sum(villager => if villager.is_served { 0 } else { villager.wants })
+}
+
 // Returns why the move can't be made, or none if it can.
 pub fn Position.refusal(self, move: Move) -> Refusal? {
   // A move is allowed just when it shifts some water, and a villager only takes what they asked
@@ -89,6 +108,65 @@ fn Position.refusal_to_drink(self, vessel: Int, villager: Int) -> Refusal? {
   if drinker.wants != @vessels[vessel].water { :wrong_amount(vessel, villager) } else { none }
 }
 
+// Lists every move that's allowed, along with some that may be refused.
+pub fn Position.candidate_moves(self) -> List<Move> {
+  claim every move: Move {
+    if @refusal(move) is none { result.has(move) }
+  }
+
+  var moves = List<Move>()
+  for vessel in 0..@vessels.size {
+    invariant every move: Move {
+      if @refusal(move) is none and first_vessel(move) < vessel { moves.has(move) }
+    }
+
+    moves.append(@candidate_moves_of(vessel))
+  }
+
+  moves
+}
+
+fn Position.candidate_moves_of(self, vessel: Int) -> List<Move> {
+  claim every move: Move {
+    if @refusal(move) is none and first_vessel(move) == vessel { result.has(move) }
+  } by {
+    match move {
+      :fill(_) => prove if first_vessel(move) == vessel { result.has(Move.fill(vessel)) }
+      :empty(_) => prove if first_vessel(move) == vessel { result.has(Move.empty(vessel)) }
+      :pour(_, receiver) => prove if 0 <= receiver < @vessels.size {
+        result.has(Move.pour(vessel, receiver))
+      }
+      :serve(_, villager) => prove if 0 <= villager < @villagers.size {
+        result.has(Move.serve(vessel, villager))
+      }
+    }
+  }
+
+  var moves: List<Move> = [:fill(vessel), :empty(vessel)]
+  for villager in 0..@villagers.size {
+    invariant moves.has(:fill(vessel)) and moves.has(:empty(vessel))
+    invariant every other in 0..villager { moves.has(:serve(vessel, other)) }
+
+    moves.push(:serve(vessel, villager))
+  }
+
+  for receiver in 0..@vessels.size {
+    invariant moves.has(:fill(vessel)) and moves.has(:empty(vessel))
+    invariant every other in 0..@villagers.size { moves.has(:serve(vessel, other)) }
+    invariant every other in 0..receiver { moves.has(:pour(vessel, other)) }
+
+    moves.push(:pour(vessel, receiver))
+  }
+
+  moves
+}
+
+spec fn first_vessel(move: Move) -> Int {
+  match move {
+    :fill(vessel) | :pour(vessel, _) | :empty(vessel) | :serve(vessel, _) => vessel
+  }
+}
+
 // Every cup, wherever it has got to.
 pub spec fn Position.all_water(self) -> Int {
   @spring
@@ -103,6 +181,12 @@ pub fn Position.after(self, move: Move) -> Position? {
 
   // No water appears or vanishes.
   claim if result is some(next) { next.all_water() == @all_water() }
+
+  // Water that's served or spilled never comes back, so a shortage is for good.
+  claim if result is some(next) {
+    next.usable_water() <= @usable_water()
+      and next.usable_water() - next.thirst() <= @usable_water() - @thirst()
+  }
 
   // A vessel grows just when water comes in and reaches its brim, so none ever shrinks.
   claim if result is some(next) {
