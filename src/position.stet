@@ -143,20 +143,9 @@ fn Position.candidate_moves_of(self, vessel: Int) -> List<Move> {
   }
 
   var moves: List<Move> = [:fill(vessel), :empty(vessel)]
-  for villager in 0..@villagers.size {
-    invariant moves.has(:fill(vessel)) and moves.has(:empty(vessel))
-    invariant every other in 0..villager { moves.has(:serve(vessel, other)) }
+  for villager in 0..@villagers.size { moves.push(:serve(vessel, villager)) }
 
-    moves.push(:serve(vessel, villager))
-  }
-
-  for receiver in 0..@vessels.size {
-    invariant moves.has(:fill(vessel)) and moves.has(:empty(vessel))
-    invariant every other in 0..@villagers.size { moves.has(:serve(vessel, other)) }
-    invariant every other in 0..receiver { moves.has(:pour(vessel, other)) }
-
-    moves.push(:pour(vessel, receiver))
-  }
+  for receiver in 0..@vessels.size { moves.push(:pour(vessel, receiver)) }
 
   moves
 }

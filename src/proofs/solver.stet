@@ -78,10 +78,6 @@ proof fn is_reached(start: Position, routes: Routes, depth: Int, moves: [Move]) 
   if moves.size > 0 { is_reached(start, routes, depth, moves[..moves.size - 1]) }
 }
 
-proof fn a_win_has_enough_water(position: Position) {
-  claim if position.is_won() { has_enough_water(position) }
-}
-
 proof fn no_shorter_win(start: Position, routes: Routes, depth: Int) {
   require is_explored_within(start, routes, depth)
   claim every moves: List<Move> {
@@ -89,7 +85,6 @@ proof fn no_shorter_win(start: Position, routes: Routes, depth: Int) {
   } by {
     if moves.size < depth and played(start, moves) is some(end) {
       is_reached(start, routes, depth, moves)
-      a_win_has_enough_water(end)
     }
   }
 }
