@@ -1,0 +1,98 @@
+// Turns a line that the player typed into a command. Any word may be cut short.
+import ./position { Move, Position }
+import ./villages { Village }
+
+pub type Command = make(Move) | look | help | quit
+
+// A message never repeats what was typed, so it's safe to print.
+pub data Misunderstood { message: Text }
+
+// A word that could begin several of these means the first.
+pub table Verb | usage: Str                 | purpose: Str {
+  fill         | "fill VESSEL"              | "fill it from the spring"
+  pour         | "pour VESSEL into VESSEL"  | "pour until one is empty or the other is full"
+  empty        | "empty VESSEL"             | "tip it out on the ground, for good"
+  serve        | "serve VESSEL to VILLAGER" | "hand over an exact amount (one name will do)"
+  look         | "look"                     | "show the square again"
+  help         | "help"                     | "show this"
+  quit         | "quit"                     | "leave the game"
+}
+
+// Whether a move is allowed is left to the rules. The position only fills in a serving's other
+// half.
+pub fn parse(line: Str, village: Village, position: Position) -> Command {
+  words: List<Text> =
+    line.lower_ascii().words().map(word => "{word}").filter(word => not is_filler(word))
+  first = words.first() else return :look
+  verb = Verb.all.first_where(known => known.name.starts_with(first))
+    else fail Misunderstood { message: "I don't know that command. Type help for the list." }
+
+  match (verb, words[1..]) {
+    (:fill, [name]) => :make(:fill(vessel_named(name, village)))
+    (:pour, [source, receiver]) =>
+      :make(:pour(vessel_named(source, village), vessel_named(receiver, village)))
+    (:empty, [name]) => :make(:empty(vessel_named(name, village)))
+    (:serve, [name]) => :make(serving_by_one_name(name, village, position))
+    (:serve, [vessel, villager]) =>
+      :make(:serve(vessel_named(vessel, village), villager_named(villager, village)))
+    (:look, []) => :look
+    (:help, _) => :help
+    (:quit, []) => :quit
+    else => fail Misunderstood { message: "Say it like this: {verb.usage}" }
+  }
+}
+
+// "from" isn't one, since it would turn a pour around.
+fn is_filler(word: Str) -> Bool { word == "the" or word == "into" or word == "to" }
+
+fn find_name(word: Str, names: [Text]) -> Int? {
+  names.find_where(name => name.lower_ascii().starts_with(word))
+}
+
+fn vessel_named(word: Str, village: Village) -> Int {
+  find_name(word, village.vessel_names)
+    else fail Misunderstood { message: "Name a vessel there: {village.vessel_names.join(", ")}." }
+}
+
+fn villager_named(word: Str, village: Village) -> Int {
+  find_name(word, village.villager_names) else fail Misunderstood {
+    message: "Name a villager there: {village.villager_names.join(", ")}.",
+  }
+}
+
+fn serving_by_one_name(word: Str, village: Village, position: Position) -> Move {
+  if find_name(word, village.vessel_names) is some(vessel) {
+    water = position.vessels[vessel].water
+    villager = position.villagers.find_where(each => not each.is_served and each.wants == water)
+      else fail Misunderstood {
+        message: "The {village.vessel_names[vessel]} holds {cups(water)}, and nobody is waiting for that.",
+      }
+
+    return :serve(vessel, villager)
+  }
+
+  villager = find_name(word, village.villager_names) else {
+    names = village.vessel_names + village.villager_names
+    fail Misunderstood { message: "Name a vessel or a villager there: {names.join(", ")}." }
+  }
+
+  name = village.villager_names[villager]
+  if position.villagers[villager].is_served {
+    fail Misunderstood { message: "{name} has already been served." }
+  }
+
+  wants = position.villagers[villager].wants
+  vessel = position.vessels.find_where(each => each.water == wants) else fail Misunderstood {
+    message: "{name} wants exactly {cups(wants)}, and no vessel holds that.",
+  }
+
+  if position.vessels.count(each => each.water == wants) > 1 {
+    fail Misunderstood {
+      message: "More than one vessel holds {cups(wants)}. Say which: {Verb.serve.usage}",
+    }
+  }
+
+  :serve(vessel, villager)
+}
+
+pub fn cups(count: Int) -> Text { count.with_noun("cup", "cups") }

@@ -1,0 +1,70 @@
+import ./position { Cups }
+import ./villages
+
+// Nether Puddle has a thimble of 3 and a jug of 4. Dunstan wants 1 cup, and Edith 5.
+fn read(line: Str, thimble: Cups = 0, jug: Cups = 0, is_dunstan_served: Bool = false) -> Command {
+  village = villages.all[1]
+  var position = village.start
+  position.vessels[0].water = thimble
+  position.vessels[1].water = jug
+  position.villagers[0].is_served = is_dunstan_served
+  parse(line, village, position)
+}
+
+test "a move can be spelled out or cut short, in either case" {
+  expect read(each("fill jug", "f j", "  FILL  the Jug ")) == :make(:fill(1))
+  expect read(each("pour the jug into the thimble", "p j t")) == :make(:pour(1, 0))
+  expect read("empty thim") == :make(:empty(0))
+  expect read(each("serve jug to Edith", "s j e")) == :make(:serve(1, 1))
+}
+
+test "a blank line looks around" { expect read(each("", "  ", "look")) == :look }
+
+test "one name is enough for a serving" {
+  expect read(each("serve jug", "serve dunstan"), thimble: 2, jug: 1) == :make(:serve(1, 0))
+}
+
+test "a serving isn't guessed at" {
+  expect read("serve jug", jug: 2) fails Misunderstood {
+    message: "The jug holds 2 cups, and nobody is waiting for that.",
+  }
+
+  expect read("serve jug", jug: 1, is_dunstan_served: true) fails Misunderstood {
+    message: "The jug holds 1 cup, and nobody is waiting for that.",
+  }
+
+  expect read("serve dunstan", is_dunstan_served: true) fails Misunderstood {
+    message: "Dunstan has already been served.",
+  }
+
+  expect read("serve edith") fails Misunderstood {
+    message: "Edith wants exactly 5 cups, and no vessel holds that.",
+  }
+
+  expect read("serve dunstan", thimble: 1, jug: 1) fails Misunderstood {
+    message: "More than one vessel holds 1 cup. Say which: serve VESSEL to VILLAGER",
+  }
+}
+
+test "a line that makes no sense gets advice" {
+  expect read("dance") fails Misunderstood {
+    message: "I don't know that command. Type help for the list.",
+  }
+
+  expect read(each("fill", "fill thimble from jug")) fails Misunderstood {
+    message: "Say it like this: fill VESSEL",
+  }
+
+  expect read("pour jug from thimble") fails Misunderstood {
+    message: "Say it like this: pour VESSEL into VESSEL",
+  }
+
+  expect read("fill bath") fails Misunderstood { message: "Name a vessel there: thimble, jug." }
+  expect read("serve jug to zed") fails Misunderstood {
+    message: "Name a villager there: Dunstan, Edith.",
+  }
+
+  expect read("serve zed") fails Misunderstood {
+    message: "Name a vessel or a villager there: thimble, jug, Dunstan, Edith.",
+  }
+}
