@@ -1,0 +1,53 @@
+// One attempt at one puzzle: each position so far, along with the best way on from it.
+import ./position { Move, Position }
+import ./solver { shortest_win, wins }
+
+type Turn { position: Position, best_route: List<Move>? }
+  claim if @best_route is some(route) { wins(@position, route) }
+  claim every moves: List<Move> {
+    if wins(@position, moves) { @best_route is some(route) and route.size <= moves.size }
+  }
+
+fn Turn.new(position: Position) -> Turn { Turn { position, best_route: shortest_win(position) } }
+
+pub type Game { turns: List<Turn> } where turns.size > 0
+
+pub fn Game.new(start: Position) -> Game {
+  claim result.start() == start and result.position() == start and result.pours() == 0
+
+  Game { turns: [Turn(start)] }
+}
+
+pub fn Game.start(self) -> read Position { @turns[0].position }
+
+pub fn Game.position(self) -> read Position { @turns[@pours()].position }
+
+pub fn Game.pours(self) -> Int { @turns.size - 1 }
+
+// The fewest pours that win from the start, or none if nothing does.
+pub fn Game.par(self) -> Int? {
+  claim if result is some(par) {
+    any moves: List<Move> { wins(@start(), moves) and moves.size == par }
+  }
+
+  claim every moves: List<Move> {
+    if wins(@start(), moves) { result is some(par) and par <= moves.size }
+  }
+
+  @turns[0].best_route?.size
+}
+
+// Fails with the rules' Refusal if the move isn't allowed.
+pub fn Game.make(edit self, move: Move) {
+  claim fails == ((old self).position().after(move) is none)
+  claim if fails { self == old self }
+  claim if succeeds {
+    (old self).position().after(move) == @position() and @pours() == (old self).pours() + 1
+  }
+
+  claim @start() == (old self).start()
+
+  if @position().refusal(move) is some(refusal) { fail refusal }
+  next = @position().after(move) else panic("a move that isn't refused has an outcome")
+  @turns.push(Turn(next))
+}

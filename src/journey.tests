@@ -1,0 +1,43 @@
+// Types the commands, which are separated by commas, and returns the reply to the last one.
+fn reply(village_number: Int, lines: Str) -> Text {
+  var journey = Journey(village_number - 1), last = ""
+  for line in lines.split(',') { last = journey.respond(line) }
+  last
+}
+
+test "a move is narrated, and then the square is drawn" {
+  expect reply(2, "fill jug, pour jug into thimble") == """
+    You pour 3 cups from the jug into the thimble.
+    The thimble brims, shivers, and grows from 3 to 4 cups!
+      thimble  3 of 4  [~~~.]  grows by 1
+      jug      1 of 4  [~...]
+      Spring: 3 cups. Pours: 2, par 6.
+      Dunstan wants 1, Edith wants 5.
+    """
+}
+
+test "each kind of move says how much water it shifted" {
+  expect reply(2, "f j, f t")
+    .starts_with("You draw 3 cups into the thimble. The spring runs dry.\n")
+  expect reply(2, "f j, p j t, e j").starts_with("You tip 1 cup from the jug onto the cobbles.\n")
+  expect reply(2, "f j, p j t, s j").starts_with("Dunstan takes exactly 1 cup, and thanks you.\n")
+}
+
+test "a refused move is explained, and isn't counted" {
+  expect reply(2, "e t") == "The thimble is empty."
+  expect reply(2, "f j, f j") == "The jug is already full."
+  expect reply(2, "f j, p j j") == "You can't pour a vessel into itself."
+  expect reply(2, "f j, f t, f t") == "The spring is dry."
+  expect reply(2, "f j, s j e") == "Edith wants exactly 5 cups, and the jug holds 4."
+  expect reply(2, "f j, p j t, s j, s t d") == "Dunstan has already been served."
+  expect reply(2, "f j, f j, dance, look") == reply(2, "f j, look")
+}
+
+const first_win = "f t, s t, f t, s t, f t, f t, s t"
+
+test "a win is scored against par, and ends the pouring" {
+  expect reply(1, first_win).contains("Little Dripping is served, in 7 pours. That's par")
+  expect reply(2, "f j, p j t, s j, f j, p j t, p j t, s t")
+    .contains("in 7 pours. That's 1 over par.")
+  expect reply(1, "{first_win}, f t") == "Everyone here has been served."
+}

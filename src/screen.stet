@@ -1,0 +1,124 @@
+// What the player reads. Each function returns whole lines, without a final line break.
+import unicode
+import ./commands { Verb, cups }
+import ./game { Game }
+import ./position { Move, Position, Refusal }
+import ./villages { Village }
+
+pub const welcome = """
+  THE GROWING THIMBLE
+  Serve each villager exactly what they ask for, before the spring runs dry.
+  Try "fill thimble", or type help.
+  """
+
+pub fn help() -> Text {
+  rules = """
+    Serve each villager an exact amount, in any order. The spring is never refilled.
+    An enchanted vessel grows each time it's filled to the brim, and never shrinks.
+    Every fill, pour, emptying and serving counts as one pour. Par is the fewest.
+    """
+  rows: List<List<Text>> = Verb.all.map(verb => ["  {verb.usage}", verb.purpose])
+  """
+    {rules}
+
+    {unicode.format_table(rows, []).trim_end()}
+
+    Words can be cut short: "p t j" pours the thimble into the jug.
+    """
+}
+
+pub fn arrival(village: Village, game: Game) -> Text {
+  "== {village.name} ==\n{village.tale}\n\n{square(village, game)}"
+}
+
+pub fn square(village: Village, game: Game) -> Text {
+  position = game.position()
+  var rows = List<List<Text>>()
+  for at, vessel in position.vessels {
+    rows.push([
+      "  {village.vessel_names[at]}",
+      "{vessel.water} of {vessel.capacity}",
+      "[{"~".repeat(vessel.water)}{".".repeat(vessel.capacity - vessel.water)}]",
+      if vessel.is_enchanted() { "grows by {vessel.growth}" } else { "" },
+    ])
+  }
+
+  var waiting = List<Text>()
+  for at, villager in position.villagers {
+    if not villager.is_served {
+      waiting.push("{village.villager_names[at]} wants {villager.wants}")
+    }
+  }
+
+  """
+    {unicode.format_table(rows, []).trim_end()}
+      Spring: {cups(position.spring)}. Pours: {game.pours()}, par {par(game)}.
+      {if waiting.is_empty() { "Everyone is served" } else { waiting.join(", ") }}.
+    """
+}
+
+fn par(game: Game) -> Int { game.par() else panic("every village can be won") }
+
+// Tells what a move did, from the positions on either side of it.
+pub fn narration(village: Village, move: Move, before: Position, after: Position) -> Text {
+  names = village.vessel_names
+  shifted = List.filled_by(
+    names.size,
+    at => cups((after.vessels[at].water - before.vessels[at].water).abs()),
+  )
+  var text = match move {
+    :fill(vessel) => "You draw {shifted[vessel]} into the {names[vessel]}."
+    :pour(source, receiver) =>
+      "You pour {shifted[source]} from the {names[source]} into the {names[receiver]}."
+    :empty(vessel) => "You tip {shifted[vessel]} from the {names[vessel]} onto the cobbles."
+    :serve(vessel, villager) =>
+      "{village.villager_names[villager]} takes exactly {shifted[vessel]}, and thanks you."
+  }
+
+  if before.spring > 0 and after.spring == 0 { text += " The spring runs dry." }
+  for at, vessel in after.vessels {
+    was = before.vessels[at].capacity
+    if vessel.capacity > was {
+      text += "\nThe {names[at]} brims, shivers, and grows from {was} to {cups(vessel.capacity)}!"
+    }
+  }
+
+  text
+}
+
+pub fn refusal(village: Village, position: Position, reason: Refusal) -> Text {
+  match reason {
+    :not_here => panic("a command only names the village's own vessels and villagers")
+    :spring_is_dry => "The spring is dry."
+    :same_vessel => "You can't pour a vessel into itself."
+    :is_empty(vessel) => "The {village.vessel_names[vessel]} is empty."
+    :is_full(vessel) => "The {village.vessel_names[vessel]} is already full."
+    :already_served(villager) => "{village.villager_names[villager]} has already been served."
+    :wrong_amount(vessel, villager) => {
+      wish = "{village.villager_names[villager]} wants exactly {cups(position.villagers[villager].wants)}"
+      "{wish}, and the {village.vessel_names[vessel]} holds {position.vessels[vessel].water}."
+    }
+  }
+}
+
+pub fn victory(village: Village, game: Game) -> Text {
+  over_par = game.pours() - par(game)
+  score = if over_par == 0 {
+    "That's par: it can't be done in fewer."
+  } else {
+    "That's {over_par} over par."
+  }
+
+  """
+    {village.name} is served, in {game.pours()} pours. {score}
+    {thimble_fate(game.position().vessels[0].capacity)}
+    """
+}
+
+table thimble_fate(capacity: Int) -> Str {
+  0..=5   => "You leave the thimble in the square. It could pass for a teapot now."
+  6..=9   => "You leave the thimble in the square. The sparrows are bathing in it."
+  10..=14 => "You leave the thimble in the square. Someone has tied up a horse beside it."
+  15..=19 => "The thimble is too heavy to lift now. A mason is measuring it for a wall."
+  else    => "The thimble settles into the ground with a sigh. The village has a well."
+}
