@@ -23,3 +23,6 @@
 - A vessel grows after the pour has stopped, so that pour doesn't run on into the new room. Topping
   it up afterward is another brimming.
 - A move that would shift no water is refused, and isn't counted.
+- Undo and restart turn back time, growth included, and cost nothing. Nor does a hint.
+- Once everyone is served, no more moves are taken.
+- Each village has a thimble of its own, so no size carries over from the last.

@@ -2,19 +2,22 @@
 import ./position { Move, Position }
 import ./villages { Village }
 
-pub type Command = make(Move) | look | help | quit
+pub type Command = make(Move) | undo | restart | hint | look | help | quit
 
 // A message never repeats what was typed, so it's safe to print.
 pub data Misunderstood { message: Text }
 
-// A word that could begin several of these means the first.
+// A word that could begin several of these means the first, so "h" never gives away a hint.
 pub table Verb | usage: Str                 | purpose: Str {
   fill         | "fill VESSEL"              | "fill it from the spring"
   pour         | "pour VESSEL into VESSEL"  | "pour until one is empty or the other is full"
   empty        | "empty VESSEL"             | "tip it out on the ground, for good"
   serve        | "serve VESSEL to VILLAGER" | "hand over an exact amount (one name will do)"
+  undo         | "undo"                     | "take back the last pour"
+  restart      | "restart"                  | "take back all of them"
   look         | "look"                     | "show the square again"
   help         | "help"                     | "show this"
+  hint         | "hint"                     | "show the best pour from here"
   quit         | "quit"                     | "leave the game"
 }
 
@@ -35,6 +38,9 @@ pub fn parse(line: Str, village: Village, position: Position) -> Command {
     (:serve, [name]) => :make(serving_by_one_name(name, village, position))
     (:serve, [vessel, villager]) =>
       :make(:serve(vessel_named(vessel, village), villager_named(villager, village)))
+    (:undo, []) => :undo
+    (:restart, []) => :restart
+    (:hint, []) => :hint
     (:look, []) => :look
     (:help, _) => :help
     (:quit, []) => :quit
@@ -93,6 +99,17 @@ fn serving_by_one_name(word: Str, village: Village, position: Position) -> Move 
   }
 
   :serve(vessel, villager)
+}
+
+// The line that would make this move.
+pub fn spelling(move: Move, village: Village) -> Text {
+  names = village.vessel_names
+  match move {
+    :fill(vessel) => "fill {names[vessel]}"
+    :pour(source, receiver) => "pour {names[source]} into {names[receiver]}"
+    :empty(vessel) => "empty {names[vessel]}"
+    :serve(vessel, villager) => "serve {names[vessel]} to {village.villager_names[villager]}"
+  }
 }
 
 pub fn cups(count: Int) -> Text { count.with_noun("cup", "cups") }

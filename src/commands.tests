@@ -68,3 +68,14 @@ test "a line that makes no sense gets advice" {
     message: "Name a vessel or a villager there: thimble, jug, Dunstan, Edith.",
   }
 }
+
+test "h means help, and a hint takes two letters" {
+  expect read("h") == :help and read("hi") == :hint
+}
+
+test "every move's spelling reads back as that move" {
+  village = villages.all[each(0..villages.all.size)]
+  for move in village.start.candidate_moves() {
+    expect parse(spelling(move, village), village, village.start) == :make(move)
+  }
+}

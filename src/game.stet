@@ -51,3 +51,21 @@ pub fn Game.make(edit self, move: Move) {
   next = @position().after(move) else panic("a move that isn't refused has an outcome")
   @turns.push(Turn(next))
 }
+
+// Takes back every pour after the first `pours`. Time is turned back, so growth is undone too.
+pub fn Game.rewind(edit self, pours: Int) {
+  require 0 <= pours <= @pours()
+  claim @turns == (old @turns)[..pours + 1]
+
+  @turns.truncate(pours + 1)
+}
+
+// The shortest way to win from here, or none if there's no way.
+pub fn Game.best_route(self) -> read List<Move>? {
+  claim if result is some(route) { wins(@position(), route) }
+  claim every moves: List<Move> {
+    if wins(@position(), moves) { result is some(route) and route.size <= moves.size }
+  }
+
+  @turns[@pours()].best_route
+}

@@ -23,6 +23,9 @@ pub fn Journey.respond(edit self, line: Str) -> Text {
   command = commands.parse(line, @village(), @game.position()) catch e { return e.message }
   match command {
     :make(move) => @make(move)
+    :undo => @rewind(@game.pours() - 1, "You take back the last pour.")
+    :restart => @rewind(0, "You start again.")
+    :hint => screen.hint(@village(), @game)
     :look => screen.square(@village(), @game)
     :help => screen.help()
     :quit => {
@@ -35,7 +38,7 @@ pub fn Journey.respond(edit self, line: Str) -> Text {
 fn Journey.make(edit self, move: Move) -> Text {
   village = @village()
   before = copy @game.position()
-  if before.is_won() { return "Everyone here has been served." }
+  if before.is_won() { return screen.already_won }
   @game.make(move) catch reason { return screen.refusal(village, before, reason) }
 
   after = @game.position()
@@ -45,4 +48,10 @@ fn Journey.make(edit self, move: Move) -> Text {
   ]
   if after.is_won() { parts.push(screen.victory(village, @game)) }
   parts.join("\n")
+}
+
+fn Journey.rewind(edit self, pours: Int, message: Str) -> Text {
+  if @game.pours() == 0 { return "You haven't poured anything yet." }
+  @game.rewind(pours)
+  "{message}\n{screen.square(@village(), @game)}"
 }

@@ -41,3 +41,24 @@ test "a win is scored against par, and ends the pouring" {
     .contains("in 7 pours. That's 1 over par.")
   expect reply(1, "{first_win}, f t") == "Everyone here has been served."
 }
+
+test "undo and restart turn back the water, the growth and the count" {
+  expect reply(2, "f j, p j t, undo") == "You take back the last pour.\n{reply(2, "f j, look")}"
+  expect reply(2, "f j, p j t, s j, restart") == "You start again.\n{reply(2, "look")}"
+  expect reply(1, "{first_win}, undo, s t") == reply(1, first_win)
+  expect reply(2, each("undo", "restart", "f j, undo, undo")) == "You haven't poured anything yet."
+}
+
+test "a hint is the next move of a shortest win" {
+  expect reply(1, "f t, hint") == "Try: serve thimble to Bram. You can finish in 6 pours from here."
+  expect reply(1, "{first_win}, hint") == "Everyone here has been served."
+}
+
+test "following the hints makes par in every village" {
+  var journey = Journey(each(0..villages.all.size)), last = ""
+  while journey.respond("hint").strip_prefix("Try: ") is some(advice) {
+    last = journey.respond(advice.cut('.').0)
+  }
+
+  expect last.contains("That's par")
+}

@@ -1,6 +1,6 @@
 // What the player reads. Each function returns whole lines, without a final line break.
 import unicode
-import ./commands { Verb, cups }
+import ./commands { Verb, cups, spelling }
 import ./game { Game }
 import ./position { Move, Position, Refusal }
 import ./villages { Village }
@@ -100,6 +100,16 @@ pub fn refusal(village: Village, position: Position, reason: Refusal) -> Text {
     }
   }
 }
+
+pub const already_won = "Everyone here has been served."
+
+pub fn hint(village: Village, game: Game) -> Text {
+  route = game.best_route() else return "There's no way to win from here."
+  move = route.first() else return already_won
+  "Try: {spelling(move, village)}. You can finish in {pours(route.size)} from here."
+}
+
+fn pours(count: Int) -> Text { count.with_noun("pour", "pours") }
 
 pub fn victory(village: Village, game: Game) -> Text {
   over_par = game.pours() - par(game)
