@@ -69,3 +69,25 @@ pub fn Game.best_route(self) -> read List<Move>? {
 
   @turns[@pours()].best_route
 }
+
+// Returns how many pours have to be taken back before the puzzle can be won. That's 0 unless the
+// position is hopeless, and none if even the start is.
+pub fn Game.pours_to_undo(self) -> Int? {
+  claim if result is some(count) {
+    0 <= count <= @pours()
+      and (any moves: List<Move> { wins(@turns[@pours() - count].position, moves) })
+      and every turn in @turns[@pours() - count + 1..] { cannot_be_won(turn.position) }
+  }
+
+  @pours() - try @turns.find_last_where(turn => turn.best_route is not none)
+}
+
+pub fn Game.is_hopeless(self) -> Bool {
+  claim result == cannot_be_won(@position())
+
+  @best_route() is none
+}
+
+pub spec fn cannot_be_won(position: Position) -> Bool {
+  every moves: List<Move> { not wins(position, moves) }
+}

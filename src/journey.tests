@@ -62,3 +62,19 @@ test "following the hints makes par in every village" {
 
   expect last.contains("That's par")
 }
+
+test "a position is called hopeless at once, with the reason and the way back" {
+  expect reply(2, "f j, e j").ends_with("""
+    Hopeless: the villagers still want 6 cups, and you have 3 in all.
+    Undo 1 pour to have a chance again, or restart.
+    """)
+  expect reply(1, "f t, f t, s t, {each("look", "hint")}").ends_with("""
+    Hopeless: there's enough water, but no way at all to measure it out.
+    Undo 2 pours to have a chance again, or restart.
+    """)
+  expect not reply(1, "f t, f t, s t, undo, undo").contains("Hopeless")
+}
+
+test "a spill that can be afforded isn't hopeless" {
+  expect reply(11, "f t, f t, p t j, e t, hint").starts_with("Try: ")
+}

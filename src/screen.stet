@@ -1,7 +1,7 @@
 // What the player reads. Each function returns whole lines, without a final line break.
 import unicode
 import ./commands { Verb, cups, spelling }
-import ./game { Game }
+import ./game { Game, cannot_be_won }
 import ./position { Move, Position, Refusal }
 import ./villages { Village }
 
@@ -32,6 +32,27 @@ pub fn arrival(village: Village, game: Game) -> Text {
 }
 
 pub fn square(village: Village, game: Game) -> Text {
+  picture = picture_of_square(village, game)
+  if game.is_hopeless() { "{picture}\n{hopeless(game)}" } else { picture }
+}
+
+// The player is only ever told this by this function, and each caller has to prove that it's true.
+fn hopeless(game: Game) -> Text {
+  proved require cannot_be_won(game.position())
+
+  left = game.position().water_left()
+  wanted = game.position().water_wanted()
+  reason = if left < wanted {
+    "the villagers still want {cups(wanted)}, and you have {left} in all"
+  } else {
+    "there's enough water, but no way at all to measure it out"
+  }
+
+  count = game.pours_to_undo() else panic("every village can be won")
+  "Hopeless: {reason}.\nUndo {pours(count)} to have a chance again, or restart."
+}
+
+fn picture_of_square(village: Village, game: Game) -> Text {
   position = game.position()
   var rows = List<List<Text>>()
   for at, vessel in position.vessels {
@@ -104,7 +125,7 @@ pub fn refusal(village: Village, position: Position, reason: Refusal) -> Text {
 pub const already_won = "Everyone here has been served."
 
 pub fn hint(village: Village, game: Game) -> Text {
-  route = game.best_route() else return "There's no way to win from here."
+  route = game.best_route() else return hopeless(game)
   move = route.first() else return already_won
   "Try: {spelling(move, village)}. You can finish in {pours(route.size)} from here."
 }
