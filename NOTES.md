@@ -4,8 +4,9 @@
 - **What counts as a pour, for par?** Here, every move of water does: a fill, a pour, an emptying
   and a serving are one pour each.
 - **When has a vessel outgrown its usefulness?** Here, when it's enchanted and bigger than all the
-  water that's left, so that it can never brim again. The player is also warned when one growth is
-  what made the puzzle hopeless.
+  water that's left, so that it can never brim again. The player is also warned when the puzzle
+  has just become hopeless, and could be won if the vessel went back to an earlier size (with any
+  overflow returned to the spring).
 - **Do villagers queue?** Here they don't. They may be served in any order.
 
 ## Rules that must always hold

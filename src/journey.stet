@@ -42,10 +42,9 @@ fn Journey.make(edit self, move: Move) -> Text {
   @game.make(move) catch reason { return screen.refusal(village, before, reason) }
 
   after = @game.position()
-  var parts: List<Text> = [
-    screen.narration(village, move, before, after),
-    screen.square(village, @game),
-  ]
+  var parts: List<Text> = [screen.narration(village, move, before, after)]
+  parts.append(screen.warnings(village, before, @game))
+  parts.push(screen.square(village, @game))
   if after.is_won() { parts.push(screen.victory(village, @game)) }
   parts.join("\n")
 }

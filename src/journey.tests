@@ -78,3 +78,30 @@ test "a position is called hopeless at once, with the reason and the way back" {
 test "a spill that can be afforded isn't hopeless" {
   expect reply(11, "f t, f t, p t j, e t, hint").starts_with("Try: ")
 }
+
+test "a vessel whose size has made the puzzle hopeless is warned of, once" {
+  expect reply(1, "f t, f t").contains("""
+    Warning: the thimble has outgrown its usefulness.
+    If only it could shrink back to 1 cup, you could still serve everyone.
+    """)
+  expect not reply(1, each("f t", "f t, f t, f t")).contains("Warning")
+
+  // The thimble is too big for Bram here too, but he can have the spring's last cup.
+  expect not reply(1, "f t, e t").contains("Warning")
+}
+
+test "a shortage of water isn't blamed on growth" {
+  expect not reply(2, "f t, e t").contains("If only")
+}
+
+test "a vessel that can never brim again is warned of once, and marked from then on" {
+  outgrown = "f t, f t, f t, f t, f t"
+  expect reply(2, outgrown).contains("""
+    Warning: the thimble has outgrown its usefulness.
+    With 7 cups left it can never brim again, though it still holds water.
+    """)
+  expect not reply(2, "f t, f t, f t, f t").contains("brim again")
+
+  later = reply(2, "{outgrown}, p t j")
+  expect later.contains("too big to brim again") and not later.contains("never brim")
+}

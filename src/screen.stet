@@ -2,6 +2,7 @@
 import unicode
 import ./commands { Verb, cups, spelling }
 import ./game { Game, cannot_be_won }
+import ./outgrowing { is_outgrown, last_useful_size }
 import ./position { Move, Position, Refusal }
 import ./villages { Village }
 
@@ -60,7 +61,7 @@ fn picture_of_square(village: Village, game: Game) -> Text {
       "  {village.vessel_names[at]}",
       "{vessel.water} of {vessel.capacity}",
       "[{"~".repeat(vessel.water)}{".".repeat(vessel.capacity - vessel.water)}]",
-      if vessel.is_enchanted() { "grows by {vessel.growth}" } else { "" },
+      remark(position, at),
     ])
   }
 
@@ -76,6 +77,12 @@ fn picture_of_square(village: Village, game: Game) -> Text {
       Spring: {cups(position.spring)}. Pours: {game.pours()}, par {par(game)}.
       {if waiting.is_empty() { "Everyone is served" } else { waiting.join(", ") }}.
     """
+}
+
+fn remark(position: Position, at: Int) -> Text {
+  vessel = position.vessels[at]
+  if is_outgrown(position, at) and not position.is_won() { return "too big to brim again" }
+  if vessel.is_enchanted() { "grows by {vessel.growth}" } else { "" }
 }
 
 fn par(game: Game) -> Int { game.par() else panic("every village can be won") }
@@ -105,6 +112,29 @@ pub fn narration(village: Village, move: Move, before: Position, after: Position
   }
 
   text
+}
+
+// Warns of each vessel that outgrew its usefulness in the move that was just made from `before`.
+pub fn warnings(village: Village, before: Position, game: Game) -> List<Text> {
+  after = game.position()
+  if after.is_won() { return [] }
+
+  is_newly_hopeless = game.pours_to_undo() == 1
+  var found = List<Text>()
+  for at, name in village.vessel_names {
+    heading = "Warning: the {name} has outgrown its usefulness."
+    if is_newly_hopeless and last_useful_size(game.start(), after, at) is some(size) {
+      found.push(
+        "{heading}\nIf only it could shrink back to {cups(size)}, you could still serve everyone."
+      )
+    } else if is_outgrown(after, at) and not is_outgrown(before, at) {
+      found.push(
+        "{heading}\nWith {cups(after.water_left())} left it can never brim again, though it still holds water."
+      )
+    }
+  }
+
+  found
 }
 
 pub fn refusal(village: Village, position: Position, reason: Refusal) -> Text {

@@ -1,0 +1,46 @@
+import ./position { Cups, Villager }
+
+// A thimble of 4 that grows by 1, a jug of 9, and one villager.
+fn square(spring: Cups, thimble: Cups = 0, jug: Cups = 0, wants: Cups = 1) -> Position {
+  Position {
+    spring,
+    vessels: [
+      Vessel { capacity: 4, growth: 1, water: thimble },
+      Vessel { capacity: 9, water: jug },
+    ],
+    villagers: [Villager { wants }],
+  }
+}
+
+test "a vessel is outgrown just when all the water together falls short of its brim" {
+  expect not is_outgrown(square(2, thimble: 1, jug: 1), 0)
+  expect is_outgrown(square(1, thimble: 1, jug: 1), 0)
+}
+
+test "an ordinary jug is never outgrown" { expect not is_outgrown(square(1), 1) }
+
+// Fills a lone thimble of 1 that grows by 1, from a spring of 4.
+fn useful_size_after(fills: Int, wants: [Cups]) -> Int? {
+  start = Position {
+    spring: 4,
+    vessels: [Vessel { capacity: 1, growth: 1 }],
+    villagers: wants.map(cups => Villager { wants: cups }),
+  }
+
+  var position = start
+  for _ in 0..fills {
+    position = position.after(:fill(0)) else panic("the spring has water")
+  }
+
+  last_useful_size(start, position, 0)
+}
+
+test "the last useful size is the latest earlier one that would win" {
+  expect useful_size_after(3, [2]) == 2
+  expect useful_size_after(3, [1, 2]) == 1
+}
+
+test "there's none if it hasn't grown, or if no size would help" {
+  expect useful_size_after(0, [1]) is none
+  expect useful_size_after(3, [2, 3]) is none
+}
