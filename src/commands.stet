@@ -2,7 +2,8 @@
 import ./position { Move, Position }
 import ./villages { Village }
 
-pub type Command = make(Move) | undo | restart | hint | look | help | quit
+pub type Count = Int where it >= 1
+pub type Command = make(Move) | undo(pours: Count) | restart | hint | look | help | quit
 
 // A message never repeats what was typed, so it's safe to print.
 pub data Misunderstood { message: Text }
@@ -13,7 +14,7 @@ pub table Verb | usage: Str                 | purpose: Str {
   pour         | "pour VESSEL into VESSEL"  | "pour until one is empty or the other is full"
   empty        | "empty VESSEL"             | "tip it out on the ground, for good"
   serve        | "serve VESSEL to VILLAGER" | "hand over an exact amount (one name will do)"
-  undo         | "undo"                     | "take back the last pour"
+  undo         | "undo [NUMBER]"            | "take back the last pour, or several"
   restart      | "restart"                  | "take back all of them"
   look         | "look"                     | "show the square again"
   help         | "help"                     | "show this"
@@ -38,7 +39,8 @@ pub fn parse(line: Str, village: Village, position: Position) -> Command {
     (:serve, [name]) => :make(serving_by_one_name(name, village, position))
     (:serve, [vessel, villager]) =>
       :make(:serve(vessel_named(vessel, village), villager_named(villager, village)))
-    (:undo, []) => :undo
+    (:undo, []) => :undo(1)
+    (:undo, [word] | [word, "pour" | "pours"]) if count_in(word) is some(pours) => :undo(pours)
     (:restart, []) => :restart
     (:hint, []) => :hint
     (:look, []) => :look
@@ -50,6 +52,8 @@ pub fn parse(line: Str, village: Village, position: Position) -> Command {
 
 // "from" isn't one, since it would turn a pour around.
 fn is_filler(word: Str) -> Bool { word == "the" or word == "into" or word == "to" }
+
+fn count_in(word: Str) -> Count? { Count.of(try word.to_int()) }
 
 fn find_name(word: Str, names: [Text]) -> Int? {
   names.find_where(name => name.lower_ascii().starts_with(word))

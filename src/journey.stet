@@ -23,8 +23,8 @@ pub fn Journey.respond(edit self, line: Str) -> Text {
   command = commands.parse(line, @village(), @game.position()) catch e { return e.message }
   match command {
     :make(move) => @make(move)
-    :undo => @rewind(@game.pours() - 1, "You take back the last pour.")
-    :restart => @rewind(0, "You start again.")
+    :undo(pours) => @undo(pours)
+    :restart => @undo(@game.pours())
     :hint => screen.hint(@village(), @game)
     :look => screen.square(@village(), @game)
     :help => screen.help()
@@ -49,8 +49,9 @@ fn Journey.make(edit self, move: Move) -> Text {
   parts.join("\n")
 }
 
-fn Journey.rewind(edit self, pours: Int, message: Str) -> Text {
+fn Journey.undo(edit self, pours: Int) -> Text {
   if @game.pours() == 0 { return "You haven't poured anything yet." }
-  @game.rewind(pours)
-  "{message}\n{screen.square(@village(), @game)}"
+  if pours > @game.pours() { return "You've only made {screen.pours(@game.pours())}." }
+  @game.rewind(@game.pours() - pours)
+  "You take back {screen.pours(pours)}.\n{screen.square(@village(), @game)}"
 }

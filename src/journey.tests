@@ -43,8 +43,8 @@ test "a win is scored against par, and ends the pouring" {
 }
 
 test "undo and restart turn back the water, the growth and the count" {
-  expect reply(2, "f j, p j t, undo") == "You take back the last pour.\n{reply(2, "f j, look")}"
-  expect reply(2, "f j, p j t, s j, restart") == "You start again.\n{reply(2, "look")}"
+  expect reply(2, "f j, p j t, undo") == "You take back 1 pour.\n{reply(2, "f j, look")}"
+  expect reply(2, "f j, p j t, s j, restart") == "You take back 3 pours.\n{reply(2, "look")}"
   expect reply(1, "{first_win}, undo, s t") == reply(1, first_win)
   expect reply(2, each("undo", "restart", "f j, undo, undo")) == "You haven't poured anything yet."
 }
@@ -104,4 +104,12 @@ test "a vessel that can never brim again is warned of once, and marked from then
 
   later = reply(2, "{outgrown}, p t j")
   expect later.contains("too big to brim again") and not later.contains("never brim")
+}
+
+test "several pours can be undone at once, but no more than were made" {
+  expect reply(2, "f j, p j t, s j, {each("undo 2", "undo 2 pours", "u 2")}")
+    == "You take back 2 pours.\n{reply(2, "f j, look")}"
+  expect reply(2, "f j, undo {each(2, Int.max_value())}") == "You've only made 1 pour."
+  expect reply(2, "f j, undo {each("0", "-1", "all", "99999999999999999999")}")
+    == "Say it like this: undo [NUMBER]"
 }

@@ -160,7 +160,7 @@ pub fn hint(village: Village, game: Game) -> Text {
   "Try: {spelling(move, village)}. You can finish in {pours(route.size)} from here."
 }
 
-fn pours(count: Int) -> Text { count.with_noun("pour", "pours") }
+pub fn pours(count: Int) -> Text { count.with_noun("pour", "pours") }
 
 pub fn victory(village: Village, game: Game) -> Text {
   over_par = game.pours() - par(game)
