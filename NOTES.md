@@ -27,3 +27,5 @@
 - Undo and restart turn back time, growth included, and cost nothing. Nor does a hint.
 - Once everyone is served, no more moves are taken.
 - Each village has a thimble of its own, so no size carries over from the last.
+- `next` passes by villages that are already served, and goes round from the last to the first.
+- A village starts afresh on each arrival. Best scores last until the program ends.

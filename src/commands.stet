@@ -3,7 +3,18 @@ import ./position { Move, Position }
 import ./villages { Village }
 
 pub type Count = Int where it >= 1
-pub type Command = make(Move) | undo(pours: Count) | restart | hint | look | help | quit
+
+pub type Command =
+  | make(Move)
+  | undo(pours: Count)
+  | restart
+  | hint
+  | look
+  | next
+  | list_villages
+  | visit(villages.Number)
+  | help
+  | quit
 
 // A message never repeats what was typed, so it's safe to print.
 pub data Misunderstood { message: Text }
@@ -17,6 +28,8 @@ pub table Verb | usage: Str                 | purpose: Str {
   undo         | "undo [NUMBER]"            | "take back the last pour, or several"
   restart      | "restart"                  | "take back all of them"
   look         | "look"                     | "show the square again"
+  next         | "next"                     | "walk on to the next village"
+  villages     | "village [NUMBER]"         | "list the villages, or go to one"
   help         | "help"                     | "show this"
   hint         | "hint"                     | "show the best pour from here"
   quit         | "quit"                     | "leave the game"
@@ -44,6 +57,9 @@ pub fn parse(line: Str, village: Village, position: Position) -> Command {
     (:restart, []) => :restart
     (:hint, []) => :hint
     (:look, []) => :look
+    (:next, []) => :next
+    (:villages, []) => :list_villages
+    (:villages, [word]) => :visit(village_numbered(word))
     (:help, _) => :help
     (:quit, []) => :quit
     else => fail Misunderstood { message: "Say it like this: {verb.usage}" }
@@ -68,6 +84,11 @@ fn villager_named(word: Str, village: Village) -> Int {
   find_name(word, village.villager_names) else fail Misunderstood {
     message: "Name a villager there: {village.villager_names.join(", ")}.",
   }
+}
+
+fn village_numbered(word: Str) -> villages.Number {
+  if word.to_int() is some(typed) and villages.Number.of(typed) is some(number) { return number }
+  fail Misunderstood { message: "The villages are numbered from 1 to {villages.count}." }
 }
 
 fn serving_by_one_name(word: Str, village: Village, position: Position) -> Move {

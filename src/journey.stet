@@ -5,19 +5,24 @@ import ./position { Move }
 import ./screen
 import ./villages { Village }
 
-pub type Journey { village_index: Int, game: Game, pub readonly is_over: Bool = false }
+pub type Journey {
+  number: villages.Number,
+  game: Game,
+  scores: Map<villages.Number, Int> = Map(),  // The fewest pours, for each village that's served.
+  pub readonly is_over: Bool = false,
+}
 
-pub fn Journey.new(village_index: Int) -> Journey {
-  Journey { village_index, game: Game(villages.all[village_index].start) }
+pub fn Journey.new(number: villages.Number) -> Journey {
+  Journey { number, game: Game(villages.numbered(number).start) }
 }
 
 fn Journey.village(self) -> read Village {
   from constants
 
-  villages.all[@village_index]
+  villages.numbered(@number)
 }
 
-pub fn Journey.greeting(self) -> Text { "{screen.welcome}\n\n{screen.arrival(@village(), @game)}" }
+pub fn Journey.greeting(self) -> Text { "{screen.welcome}\n\n{screen.arrival(@number, @game)}" }
 
 pub fn Journey.respond(edit self, line: Str) -> Text {
   command = commands.parse(line, @village(), @game.position()) catch e { return e.message }
@@ -27,6 +32,9 @@ pub fn Journey.respond(edit self, line: Str) -> Text {
     :restart => @undo(@game.pours())
     :hint => screen.hint(@village(), @game)
     :look => screen.square(@village(), @game)
+    :next => @visit(@next_village())
+    :list_villages => screen.village_list(@number, @scores)
+    :visit(number) => @visit(number)
     :help => screen.help()
     :quit => {
       @is_over = true
@@ -45,7 +53,12 @@ fn Journey.make(edit self, move: Move) -> Text {
   var parts: List<Text> = [screen.narration(village, move, before, after)]
   parts.append(screen.warnings(village, before, @game))
   parts.push(screen.square(village, @game))
-  if after.is_won() { parts.push(screen.victory(village, @game)) }
+  if after.is_won() {
+    edit best = @scores.get_or_insert(@number, @game.pours())
+    best = min(best, @game.pours())
+    parts.push("\n{screen.victory(village, @game)}\n{screen.way_onward(@scores)}")
+  }
+
   parts.join("\n")
 }
 
@@ -54,4 +67,16 @@ fn Journey.undo(edit self, pours: Int) -> Text {
   if pours > @game.pours() { return "You've only made {screen.pours(@game.pours())}." }
   @game.rewind(@game.pours() - pours)
   "You take back {screen.pours(pours)}.\n{screen.square(@village(), @game)}"
+}
+
+// The road is a ring, and passes by any village that's been served, unless they all have.
+fn Journey.next_village(self) -> villages.Number {
+  ahead = List.filled_by(villages.count, steps => (@number + steps) % villages.count + 1)
+  ahead.first_where(number => not @scores.has(number)) else ahead[0]
+}
+
+fn Journey.visit(edit self, number: villages.Number) -> Text {
+  @number = number
+  @game = Game(@village().start)
+  screen.arrival(number, @game)
 }

@@ -1,6 +1,6 @@
 // Types the commands, which are separated by commas, and returns the reply to the last one.
 fn reply(village_number: Int, lines: Str) -> Text {
-  var journey = Journey(village_number - 1), last = ""
+  var journey = Journey(village_number), last = ""
   for line in lines.split(',') { last = journey.respond(line) }
   last
 }
@@ -39,7 +39,7 @@ test "a win is scored against par, and ends the pouring" {
   expect reply(1, first_win).contains("Little Dripping is served, in 7 pours. That's par")
   expect reply(2, "f j, p j t, s j, f j, p j t, p j t, s t")
     .contains("in 7 pours. That's 1 over par.")
-  expect reply(1, "{first_win}, f t") == "Everyone here has been served."
+  expect reply(1, "{first_win}, f t") == screen.already_won
 }
 
 test "undo and restart turn back the water, the growth and the count" {
@@ -51,16 +51,28 @@ test "undo and restart turn back the water, the growth and the count" {
 
 test "a hint is the next move of a shortest win" {
   expect reply(1, "f t, hint") == "Try: serve thimble to Bram. You can finish in 6 pours from here."
-  expect reply(1, "{first_win}, hint") == "Everyone here has been served."
+  expect reply(1, "{first_win}, hint") == screen.already_won
 }
 
-test "following the hints makes par in every village" {
-  var journey = Journey(each(0..villages.all.size)), last = ""
+// Returns the reply to the last move.
+fn follow_hints(edit journey: Journey) -> Text {
+  var last = ""
   while journey.respond("hint").strip_prefix("Try: ") is some(advice) {
     last = journey.respond(advice.cut('.').0)
   }
 
-  expect last.contains("That's par")
+  last
+}
+
+test "following the hints makes par in every village, and ends the tale" {
+  var journey = Journey(1)
+  for number in 1..=villages.count {
+    last = follow_hints(edit journey)
+    expect last.contains("{villages.numbered(number).name} is served")
+      and last.contains("That's par")
+    expect last.contains("mends her pocket") == (number == villages.count)
+    _ = journey.respond("next")
+  }
 }
 
 test "a position is called hopeless at once, with the reason and the way back" {
@@ -112,4 +124,23 @@ test "several pours can be undone at once, but no more than were made" {
   expect reply(2, "f j, undo {each(2, Int.max_value())}") == "You've only made 1 pour."
   expect reply(2, "f j, undo {each("0", "-1", "all", "99999999999999999999")}")
     == "Say it like this: undo [NUMBER]"
+}
+
+test "next goes round to a village that's still thirsty" {
+  expect reply(1, "next").starts_with("== Nether Puddle (village 2 of 12) ==")
+  expect reply(12, "next").starts_with("== Little Dripping")
+  expect reply(1, "{first_win}, village 12, next").starts_with("== Nether Puddle")
+}
+
+test "any village can be visited, and starts afresh" {
+  expect reply(2, "f j, village 3, village 2, look") == reply(2, "look")
+  expect reply(2, "village {each("0", "13", "two")}") == "The villages are numbered from 1 to 12."
+}
+
+test "the list keeps each village's best score" {
+  over_par = "f j, p j t, s j, f j, p j t, p j t, s t"
+  at_par = "f j, p j t, s j, f t, f t, s t"
+  expect reply(2, "{over_par}, villages").contains(">  2  Nether Puddle    par 6   served in 7\n")
+  expect reply(2, "{over_par}, restart, {at_par}, restart, {over_par}, next, villages")
+    .contains("   2  Nether Puddle    par 6   served in 6\n>  3  Twice Brewed     par 7\n")
 }

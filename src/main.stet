@@ -1,14 +1,17 @@
-// thimble
+// thimble [VILLAGE]
 //
 // Plays The Growing Thimble, reading a command from each line of standard input.
 import cli
 import io
 import ./journey { Journey }
+import ./villages
 
 // A pouring puzzle with vessels that grow. Type help in the game for its commands.
-data Options {}
+data Options {
+  village: villages.Number = 1,  // the number of the village to start in
+}
 
-Options is cli.Cli {}
+Options is cli.Cli { village as "VILLAGE" }
 
 fn play(take start: Journey) {
   var journey = start, input = io.stdin()
@@ -19,7 +22,7 @@ fn play(take start: Journey) {
 }
 
 fn main() -> u8 {
-  _ = cli.read<Options>("thimble") catch e { return cli.report(e) }
-  play(Journey(0)) catch e { return io.report(2, "thimble: {e}") }
+  options = cli.read<Options>("thimble") catch e { return cli.report(e) }
+  play(Journey(options.village)) catch e { return io.report(2, "thimble: {e}") }
   0
 }

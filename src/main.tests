@@ -21,3 +21,12 @@ test "a reader that goes away ends the game with 141" with scenarios {
     expect process.wait_for_exit(1m) == 141
   })
 }
+
+test "the command line chooses the first village" with scenarios {
+  with_game(() => {
+    expect run_command("").stdout.contains("== Little Dripping")
+    expect run_command("12").stdout.contains("== Wellsworth")
+    expect run_command("0").exit_code == 2 and run_command("13").exit_code == 2
+    expect run_command("--help").stdout.contains("usage")
+  })
+}

@@ -28,8 +28,9 @@ pub fn help() -> Text {
     """
 }
 
-pub fn arrival(village: Village, game: Game) -> Text {
-  "== {village.name} ==\n{village.tale}\n\n{square(village, game)}"
+pub fn arrival(number: villages.Number, game: Game) -> Text {
+  village = villages.numbered(number)
+  "== {village.name} (village {number} of {villages.count}) ==\n{village.tale}\n\n{square(village, game)}"
 }
 
 pub fn square(village: Village, game: Game) -> Text {
@@ -152,7 +153,7 @@ pub fn refusal(village: Village, position: Position, reason: Refusal) -> Text {
   }
 }
 
-pub const already_won = "Everyone here has been served."
+pub const already_won = "Everyone here has been served. Type next to walk on."
 
 pub fn hint(village: Village, game: Game) -> Text {
   route = game.best_route() else return hopeless(game)
@@ -182,4 +183,25 @@ table thimble_fate(capacity: Int) -> Str {
   10..=14 => "You leave the thimble in the square. Someone has tied up a horse beside it."
   15..=19 => "The thimble is too heavy to lift now. A mason is measuring it for a wall."
   else    => "The thimble settles into the ground with a sigh. The village has a well."
+}
+
+// Says what there's left to do after a win. `scores` has the fewest pours for each village served.
+pub fn way_onward(scores: Map<villages.Number, Int>) -> Text {
+  if scores.size < villages.count { return "Type next to walk on, or restart to try again." }
+  "Every village is served, and the tailor mends her pocket at last.\nType villages to see your scores."
+}
+
+pub fn village_list(current: villages.Number, scores: Map<villages.Number, Int>) -> Text {
+  var rows = List<List<Text>>()
+  for number in 1..=villages.count {
+    village = villages.numbered(number)
+    rows.push([
+      "{if number == current { ">" } else { " " }} {"{number}".pad_start(2)}",
+      village.name,
+      "par {par(Game(village.start))}",
+      if scores.get(number) is some(best) { "served in {best}" } else { "" },
+    ])
+  }
+
+  "{unicode.format_table(rows, []).trim_end()}\nType village and a number to go there."
 }

@@ -164,3 +164,10 @@ pub const all: List<Village> = [
     villagers: [("Cuthbert", 2), ("Daisy", 5), ("Emery", 8), ("Gran", 14)],
   ),
 ]
+
+pub const count = all.size
+
+// A village's place in the list, as the player counts.
+pub type Number = Int where 1 <= it <= count
+
+pub fn numbered(number: Number) -> read Village { all[number - 1] }
