@@ -115,7 +115,7 @@ test "a vessel that can never brim again is warned of once, and marked from then
   expect not reply(2, "f t, f t, f t, f t").contains("brim again")
 
   later = reply(2, "{outgrown}, p t j")
-  expect later.contains("too big to brim again") and not later.contains("never brim")
+  expect later.contains("can't brim again") and not later.contains("never brim")
 }
 
 test "several pours can be undone at once, but no more than were made" {
@@ -143,4 +143,54 @@ test "the list keeps each village's best score" {
   expect reply(2, "{over_par}, villages").contains(">  2  Nether Puddle    par 6   served in 7\n")
   expect reply(2, "{over_par}, restart, {at_par}, restart, {over_par}, next, villages")
     .contains("   2  Nether Puddle    par 6   served in 6\n>  3  Twice Brewed     par 7\n")
+}
+
+test "the biggest thimble fits in 80 columns" {
+  shown = reply(12, "f t, f t, f t, f t, f t, f t, f t")
+  expect shown.contains("31 of 36") and shown.lines().all(line => line.size <= 80)
+}
+
+type Pick = Int where 0 <= it <= 11
+type Step = fill(Pick) | pour(Pick, Pick) | empty(Pick) | serve(Pick) | undo | take_hint
+type Steps = List<Step> where it.size <= 16
+
+// Adds up the spring and the vessels as they're printed.
+fn water_shown(square: Str) -> Int {
+  square.lines().sum(line => {
+    match line.words().list() {
+      [_, water, "of", ..] | ["Spring:", water, ..] => water.to_int() else panic("it's a number")
+      else => 0
+    }
+  })
+}
+
+test "the water on the screen only changes by what the story says was served or spilled" (
+  number: villages.Number,
+  steps: Steps,
+) {
+  set_time_limit(120s)
+  names = villages.numbered(number).vessel_names
+  var journey = Journey(number)
+  for step in steps {
+    line = match step {
+      :fill(a) => "fill {names[a % names.size]}"
+      :pour(a, b) => "pour {names[a % names.size]} {names[b % names.size]}"
+      :empty(a) => "empty {names[a % names.size]}"
+      :serve(a) => "serve {names[a % names.size]}"
+      :undo => "undo"
+      :take_hint => "{journey.respond("hint").trim_prefix("Try: ").cut('.').0}"
+    }
+
+    before = water_shown(journey.respond("look"))
+    said = journey.respond(line)
+    gone = match said.words().list() {
+      ["You", "take", "back", ..] => continue
+      ["You", "tip", cups, ..] | [_, "takes", "exactly", cups, ..] =>
+        cups.to_int() else panic("it's a number")
+      else => 0
+    }
+
+    expect water_shown(journey.respond("look")) == before - gone
+    expect said.lines().all(printed => printed.size <= 80)
+  }
 }

@@ -82,7 +82,7 @@ fn picture_of_square(village: Village, game: Game) -> Text {
 
 fn remark(position: Position, at: Int) -> Text {
   vessel = position.vessels[at]
-  if is_outgrown(position, at) and not position.is_won() { return "too big to brim again" }
+  if is_outgrown(position, at) and not position.is_won() { return "can't brim again" }
   if vessel.is_enchanted() { "grows by {vessel.growth}" } else { "" }
 }
 

@@ -156,7 +156,7 @@ pub const all: List<Village> = [
   village(
     "Wellsworth",
     """
-      The tailor is home, and this is her last thimble, and her smallest.
+      The tailor is home, and this is the last thimble that she has.
       The whole family has come out to see what it will amount to.
       """,
     spring: 31,

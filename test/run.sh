@@ -9,3 +9,26 @@ grep -qF "Little Dripping is served, in 7 pours. That's par" out
 printf '\377\033[2J\n' | "$PROGRAM" > out
 grep -qF "I don't know that command" out
 test "$(tr -d '\n -~' < out | wc -c)" -eq 0
+
+# A line of 10 MB doesn't upset the game.
+{ yes 'fill ' | tr -d '\n' | head -c 10000000; printf '\nfill thimble\n'; } | "$PROGRAM" > out
+grep -qF 'Say it like this: fill VESSEL' out
+grep -qF 'You draw 1 cup into the thimble.' out
+
+# Plays every village by its hints. Each command waits for the reply to the last one, so this also
+# shows that replies aren't held back in a buffer.
+mkfifo commands replies
+timeout 50 "$PROGRAM" < commands > replies &
+exec 3> commands
+echo hint >&3
+pars=0
+while read -r line; do
+  case $line in
+    Try:*) advice=${line#Try: }; printf '%s\nhint\n' "${advice%%.*}" >&3 ;;
+    *"That's par"*) pars=$((pars + 1)) ;;
+    'Everyone here has been served'*)
+      if [ "$pars" -lt 12 ]; then printf 'next\nhint\n' >&3; else echo quit >&3; fi ;;
+  esac
+done < replies
+wait $!
+test "$pars" -eq 12
