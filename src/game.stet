@@ -73,6 +73,7 @@ pub fn Game.best_route(self) -> read List<Move>? {
 // Returns how many pours have to be taken back before the puzzle can be won. That's 0 unless the
 // position is hopeless, and none if even the start is.
 pub fn Game.pours_to_undo(self) -> Int? {
+  claim if result is none { cannot_be_won(@start()) }
   claim if result is some(count) {
     0 <= count <= @pours()
       and (any moves: List<Move> { wins(@turns[@pours() - count].position, moves) })

@@ -41,7 +41,12 @@ fn Vessel.receive(edit self, offered: Cups) -> Cups {
   taken
 }
 
-pub fn Position.is_won(self) -> Bool { @villagers.all(villager => villager.is_served) }
+pub fn Position.is_won(self) -> Bool {
+  // The claims about par and hopeless positions all rest on this meaning of a win.
+  claim result == (@villagers.count(villager => not villager.is_served) == 0)
+
+  @villagers.all(villager => villager.is_served)
+}
 
 // The water that can still be used: what's in the spring and the vessels.
 pub fn Position.water_left(self) -> Int {
