@@ -118,6 +118,41 @@ test "a vessel that can never brim again is warned of once, and marked from then
   expect later.contains("can't brim again") and not later.contains("never brim")
 }
 
+test "a second enchanted vessel's growth is announced too" {
+  expect reply(6, "f t, p t w, f w").starts_with("""
+    You draw 2 cups into the walnut.
+    The walnut brims, shivers, and grows from 4 to 6 cups!
+      thimble  0 of 3  [...]     grows by 1
+      walnut   4 of 6  [~~~~..]  grows by 2
+    """)
+  expect reply(10, "f p, p p s").starts_with("""
+    You pour 4 cups from the pail into the shell.
+    The shell brims, shivers, and grows from 4 to 7 cups!
+    """)
+}
+
+test "a second enchanted vessel gets both kinds of warning" {
+  expect reply(10, "f s, f s, f s").contains("""
+    Warning: the shell has outgrown its usefulness.
+    If only it could shrink back to 7 cups, you could still serve everyone.
+    """)
+  expect reply(6, "f w, f w, f w, f w, f w, f w").contains("""
+    Warning: the walnut has outgrown its usefulness.
+    With 15 cups left it can never brim again, though it still holds water.
+      thimble  0 of 2    [..]                grows by 1
+      walnut   14 of 16  [~~~~~~~~~~~~~~..]  can't brim again
+    """)
+}
+
+test "one spill can leave two vessels too big to brim, and each is warned of" {
+  expect reply(6, "f t, f t, p t w, f w, f w, f w, f w, f w, e w").contains("""
+    Warning: the thimble has outgrown its usefulness.
+    With 3 cups left it can never brim again, though it still holds water.
+    Warning: the walnut has outgrown its usefulness.
+    With 3 cups left it can never brim again, though it still holds water.
+    """)
+}
+
 test "several pours can be undone at once, but no more than were made" {
   expect reply(2, "f j, p j t, s j, {each("undo 2", "undo 2 pours", "u 2")}")
     == "You take back 2 pours.\n{reply(2, "f j, look")}"

@@ -19,11 +19,11 @@ test "a vessel is outgrown just when all the water together falls short of its b
 
 test "an ordinary jug is never outgrown" { expect not is_outgrown(square(1), 1) }
 
-// Fills a lone thimble of 1 that grows by 1, from a spring of 4.
-fn useful_size_after(fills: Int, wants: [Cups]) -> Int? {
+// Fills a lone thimble of 1, again and again.
+fn useful_size_after(fills: Int, wants: [Cups], growth: Cups = 1, spring: Cups = 4) -> Int? {
   start = Position {
-    spring: 4,
-    vessels: [Vessel { capacity: 1, growth: 1 }],
+    spring,
+    vessels: [Vessel { capacity: 1, growth }],
     villagers: wants.map(cups => Villager { wants: cups }),
   }
 
@@ -38,6 +38,14 @@ fn useful_size_after(fills: Int, wants: [Cups]) -> Int? {
 test "the last useful size is the latest earlier one that would win" {
   expect useful_size_after(3, [2]) == 2
   expect useful_size_after(3, [1, 2]) == 1
+}
+
+test "a size that the vessel skipped isn't offered, even if it would win" {
+  // This thimble has been 1, 4 and 7 cups. It's now 10, and holds all 7 cups of the water.
+  expect useful_size_after(3, [4], growth: 3, spring: 7) == 4
+
+  // At 5 or 6 cups it could be served at once, but it never had those sizes.
+  expect useful_size_after(3, [each(5, 6)], growth: 3, spring: 7) == 1
 }
 
 test "there's none if it hasn't grown, or if no size would help" {
