@@ -1,6 +1,8 @@
 // One attempt at one puzzle: each position so far, along with the best way on from it.
 import ./position { Move, Position }
-import ./solver { shortest_win, wins }
+import ./solver { played, shortest_win, wins }
+
+part proofs/game
 
 type Turn { position: Position, best_route: List<Move>? }
   claim if @best_route is some(route) { wins(@position, route) }
@@ -11,6 +13,14 @@ type Turn { position: Position, best_route: List<Move>? }
 fn Turn.new(position: Position) -> Turn { Turn { position, best_route: shortest_win(position) } }
 
 pub type Game { turns: List<Turn> } where turns.size > 0
+  // Each position comes from the one before it by a move that the rules allow.
+  claim every pours in 1..@turns.size {
+    follows(@turns[pours - 1].position, @turns[pours].position)
+  }
+
+pub spec fn follows(before: Position, after: Position) -> Bool {
+  any move: Move { before.after(move) == after }
+}
 
 pub fn Game.new(start: Position) -> Game {
   claim result.start() == start and result.position() == start and result.pours() == 0
@@ -24,6 +34,13 @@ pub fn Game.position(self) -> read Position { @turns[@pours()].position }
 
 pub fn Game.pours(self) -> Int { @turns.size - 1 }
 
+// The position as it stood after that many pours.
+pub fn Game.position_after(self, pours: Int) -> read Position {
+  require 0 <= pours <= @pours()
+
+  @turns[pours].position
+}
+
 // The fewest pours that win from the start, or none if nothing does.
 pub fn Game.par(self) -> Int? {
   claim if result is some(par) {
@@ -34,6 +51,10 @@ pub fn Game.par(self) -> Int? {
     if wins(@start(), moves) { result is some(par) and par <= moves.size }
   }
 
+  // The player never beats it.
+  claim if @position().is_won() { result is some(par) and par <= @pours() }
+
+  proof was_played(self, @pours())
   @turns[0].best_route?.size
 }
 
@@ -45,7 +66,9 @@ pub fn Game.make(edit self, move: Move) {
     (old self).position().after(move) == @position() and @pours() == (old self).pours() + 1
   }
 
+  // No earlier position is changed.
   claim @start() == (old self).start()
+  claim (old @turns).is_prefix_of(@turns)
 
   if @position().refusal(move) is some(refusal) { fail refusal }
   next = @position().after(move) else panic("a move that isn't refused has an outcome")
