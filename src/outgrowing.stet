@@ -1,6 +1,9 @@
 // The two ways in which a vessel can outgrow its usefulness.
-import ./position { Move, Position, Vessel }
+import ./game { Game, cannot_be_won, follows }
+import ./position { Cups, Move, Position, Vessel }
 import ./solver { played, shortest_win }
+
+part proofs/outgrowing
 
 // True if the vessel is enchanted, and bigger than all the water that's left.
 pub fn is_outgrown(position: Position, vessel: Int) -> Bool {
@@ -21,29 +24,61 @@ pub fn is_outgrown(position: Position, vessel: Int) -> Bool {
     and position.vessels[vessel].capacity > position.water_left()
 }
 
-proof fn stays_too_big(start: Position, vessel: Int, moves: [Move]) {
-  require 0 <= vessel < start.vessels.size, start.vessels[vessel].capacity > start.usable_water()
-  claim if played(start, moves) is some(end) {
-    end.vessels.size == start.vessels.size
-      and end.usable_water() <= start.usable_water()
-      and end.vessels[vessel].water <= end.usable_water()
-      and end.vessels[vessel].capacity == start.vessels[vessel].capacity
+// The position as it would be if the vessel could shrink to that size. Any water that no longer
+// fitted would go back to the spring.
+fn shrunk(position: Position, vessel: Int, size: Cups) -> Position {
+  require 0 <= vessel < position.vessels.size
+  claim result.usable_water() == position.usable_water() and result.villagers == position.villagers
+  claim result.vessels.size == position.vessels.size and every at, was in position.vessels {
+    now = result.vessels[at]
+    now.capacity == (if at == vessel { size } else { was.capacity })
+      and now.growth == was.growth
+      and now.water == min(was.water, now.capacity)
   }
 
-  if moves.size > 0 { stays_too_big(start, vessel, moves[..moves.size - 1]) }
+  var smaller = position
+  was = position.vessels[vessel]
+  water = min(was.water, size)
+  smaller.spring += was.water - water
+  smaller.vessels[vessel] = Vessel { ..was, capacity: size, water }
+  smaller
+}
+
+// True if the vessel had that size at some point in the game's first `pours` pours.
+spec fn had_size(game: Game, vessel: Int, size: Int, pours: Int) -> Bool {
+  any earlier in 0..=min(pours, game.pours()) {
+    game.position_after(earlier).vessels.get(vessel) is some(was) and was.capacity == size
+  }
+}
+
+// True if the vessel has grown out of that size in this game, and the puzzle could be won from here
+// if it could shrink back.
+spec fn was_useful_at(game: Game, vessel: Int, size: Cups) -> Bool {
+  0 <= vessel < game.position().vessels.size
+    and size < game.position().vessels[vessel].capacity
+    and had_size(game, vessel, size, game.pours())
+    and not cannot_be_won(shrunk(game.position(), vessel, size))
 }
 
 // Returns the latest of the vessel's earlier sizes at which the puzzle could be won from here, if
-// it could shrink back. Any water that no longer fitted would go back to the spring.
-pub fn last_useful_size(start: Position, position: Position, vessel: Int) -> Int? {
-  var shrunk = position
-  while shrunk.vessels[vessel].capacity > start.vessels[vessel].capacity {
-    was = shrunk.vessels[vessel]
-    capacity = was.capacity - was.growth
-    water = min(was.water, capacity)
-    shrunk.spring += was.water - water
-    shrunk.vessels[vessel] = Vessel { ..was, capacity, water }
-    if shortest_win(shrunk) is not none { return capacity }
+// it could shrink back.
+pub fn last_useful_size(game: Game, vessel: Int) -> Cups? {
+  require 0 <= vessel < game.position().vessels.size
+  claim if result is some(size) { was_useful_at(game, vessel, size) }
+  claim every size: Cups {
+    if was_useful_at(game, vessel, size) { result is some(latest) and size <= latest }
+  }
+
+  proof has_had_each_size(game, vessel, game.pours())
+  first = game.start().vessels[vessel]
+  var size = game.position().vessels[vessel].capacity
+  while size > first.capacity {
+    invariant grows_to(first, size) and size <= game.position().vessels[vessel].capacity
+    invariant every larger: Cups { larger < size or not was_useful_at(game, vessel, larger) }
+
+    proof sizes_are_a_growth_apart(first, size)
+    size -= first.growth
+    if shortest_win(shrunk(game.position(), vessel, size)) is not none { return size }
   }
 
   none

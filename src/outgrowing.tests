@@ -1,4 +1,4 @@
-import ./position { Cups, Villager }
+import ./position { Villager }
 
 // A thimble of 4 that grows by 1, a jug of 9, and one villager.
 fn square(spring: Cups, thimble: Cups = 0, jug: Cups = 0, wants: Cups = 1) -> Position {
@@ -27,12 +27,10 @@ fn useful_size_after(fills: Int, wants: [Cups], growth: Cups = 1, spring: Cups =
     villagers: wants.map(cups => Villager { wants: cups }),
   }
 
-  var position = start
-  for _ in 0..fills {
-    position = position.after(:fill(0)) else panic("the spring has water")
-  }
+  var game = Game(start)
+  for _ in 0..fills { game.make(:fill(0)) }
 
-  last_useful_size(start, position, 0)
+  last_useful_size(game, 0)
 }
 
 test "the last useful size is the latest earlier one that would win" {

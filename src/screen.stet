@@ -124,7 +124,7 @@ pub fn warnings(village: Village, before: Position, game: Game) -> List<Text> {
   var found = List<Text>()
   for at, name in village.vessel_names {
     heading = "Warning: the {name} has outgrown its usefulness."
-    if is_newly_hopeless and last_useful_size(game.start(), after, at) is some(size) {
+    if is_newly_hopeless and last_useful_size(game, at) is some(size) {
       found.push(
         "{heading}\nIf only it could shrink back to {cups(size)}, you could still serve everyone."
       )

@@ -1,0 +1,58 @@
+// Why a vessel that's too big stays so, and which sizes a vessel passes through as it grows.
+part of outgrowing
+
+proof fn stays_too_big(start: Position, vessel: Int, moves: [Move]) {
+  require 0 <= vessel < start.vessels.size, start.vessels[vessel].capacity > start.usable_water()
+  claim if played(start, moves) is some(end) {
+    end.vessels.size == start.vessels.size
+      and end.usable_water() <= start.usable_water()
+      and end.vessels[vessel].water <= end.usable_water()
+      and end.vessels[vessel].capacity == start.vessels[vessel].capacity
+  }
+
+  if moves.size > 0 { stays_too_big(start, vessel, moves[..moves.size - 1]) }
+}
+
+// True if some number of brimmings, perhaps none, take the vessel to that size.
+spec fn grows_to(first: Vessel, size: Int) -> Bool {
+  size == first.capacity
+    or (first.growth > 0 and size > first.capacity and (size - first.capacity) % first.growth == 0)
+}
+
+proof fn sizes_are_a_growth_apart(first: Vessel, size: Int) {
+  require grows_to(first, size)
+  claim grows_to(first, size + first.growth)
+  claim if size > first.capacity { grows_to(first, size - first.growth) }
+  claim every other: Int {
+    if grows_to(first, other) and other < size { other <= size - first.growth }
+  }
+}
+
+proof fn has_had_each_size(game: Game, vessel: Int, pours: Int) {
+  require 0 <= pours <= game.pours(), 0 <= vessel < game.position_after(pours).vessels.size
+  claim game.start().vessels.size == game.position_after(pours).vessels.size
+  claim game.start().vessels[vessel].growth == game.position_after(pours).vessels[vessel].growth
+  claim grows_to(game.start().vessels[vessel], game.position_after(pours).vessels[vessel].capacity)
+  claim every size: Cups {
+    had_size(game, vessel, size, pours)
+      == (grows_to(game.start().vessels[vessel], size)
+        and size <= game.position_after(pours).vessels[vessel].capacity)
+  }
+
+  if pours > 0 {
+    spec before = game.position_after(pours - 1)
+    spec after = game.position_after(pours)
+    prove follows(before, after)
+    prove before.vessels.size == after.vessels.size
+    has_had_each_size(game, vessel, pours - 1)
+    spec first = game.start().vessels[vessel]
+    prove after.vessels[vessel].capacity == before.vessels[vessel].capacity
+      or after.vessels[vessel].capacity == before.vessels[vessel].capacity + first.growth
+    sizes_are_a_growth_apart(first, before.vessels[vessel].capacity)
+    sizes_are_a_growth_apart(first, after.vessels[vessel].capacity)
+    prove every size: Cups {
+      had_size(game, vessel, size, pours)
+        == (had_size(game, vessel, size, pours - 1) or size == after.vessels[vessel].capacity)
+    }
+  }
+}
