@@ -8,6 +8,7 @@ part proofs/outgrowing
 // True if the vessel is enchanted, and bigger than all the water that's left.
 pub fn is_outgrown(position: Position, vessel: Int) -> Bool {
   require 0 <= vessel < position.vessels.size
+  claim result == is_too_big(position, vessel)
 
   // Whatever is done next, it's never full, and it never grows.
   claim every moves: List<Move> {
@@ -20,8 +21,34 @@ pub fn is_outgrown(position: Position, vessel: Int) -> Bool {
     if result { stays_too_big(position, vessel, moves) }
   }
 
+  // And none is missed: any other enchanted vessel that has room can still be made to grow. The
+  // limit only keeps the sums and the list of moves within what the machine can hold.
+  spec now = position.vessels[vessel]
+  claim if not result
+      and now.growth > 0
+      and now.water < now.capacity
+      and now.capacity + now.growth <= Size.max_items() {
+    can_grow(position, vessel)
+  } by {
+    can_be_filled(position, vessel, [], position)
+  }
+
   position.vessels[vessel].is_enchanted()
     and position.vessels[vessel].capacity > position.water_left()
+}
+
+spec fn is_too_big(position: Position, vessel: Int) -> Bool {
+  position.vessels.get(vessel) is some(now)
+    and now.growth > 0
+    and now.capacity > position.usable_water()
+}
+
+spec fn can_grow(position: Position, vessel: Int) -> Bool {
+  0 <= vessel < position.vessels.size and any moves: List<Move> {
+    played(position, moves) is some(end)
+      and end.vessels.get(vessel) is some(later)
+      and later.capacity > position.vessels[vessel].capacity
+  }
 }
 
 // The position as it would be if the vessel could shrink to that size. Any water that no longer

@@ -13,6 +13,36 @@ proof fn stays_too_big(start: Position, vessel: Int, moves: [Move]) {
   if moves.size > 0 { stays_too_big(start, vessel, moves[..moves.size - 1]) }
 }
 
+// Keep adding water from wherever there is some. Each move brims the vessel, or leaves less room.
+proof fn can_be_filled(start: Position, vessel: Int, moves: [Move], now: Position) {
+  require played(start, moves) == now, 0 <= vessel < start.vessels.size, vessel < now.vessels.size
+  require now.vessels[vessel].capacity == start.vessels[vessel].capacity,
+    now.vessels[vessel].growth > 0
+  require now.vessels[vessel].water < now.vessels[vessel].capacity <= now.usable_water()
+  require moves.size <= now.vessels[vessel].water
+  require now.vessels[vessel].capacity + now.vessels[vessel].growth <= Size.max_items()
+  claim can_grow(start, vessel)
+  decreases now.vessels[vessel].capacity - now.vessels[vessel].water
+
+  spec move = top_up(now, vessel)
+  prove now.refusal(move) is none
+  if now.after(move) is some(next) {
+    prove (moves + [move])[..moves.size] == moves
+    prove played(start, moves + [move]) == next
+    prove next.usable_water() == now.usable_water()
+    if next.vessels[vessel].capacity == now.vessels[vessel].capacity {
+      can_be_filled(start, vessel, moves + [move], next)
+    }
+  }
+}
+
+spec fn top_up(position: Position, vessel: Int) -> Move {
+  source = range_list(0, position.vessels.size)
+      .find_where(other => other != vessel and position.vessels[other].water > 0)
+    else return :fill(vessel)
+  :pour(source, vessel)
+}
+
 // True if some number of brimmings, perhaps none, take the vessel to that size.
 spec fn grows_to(first: Vessel, size: Int) -> Bool {
   size == first.capacity
