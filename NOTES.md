@@ -18,12 +18,16 @@
 5. I'm never told that a position is hopeless while there's still a way to win.
 6. Par can be made, and can't be beaten.
 7. A vessel that I'm told can never brim again never does.
+8. I'm warned on the very move that a vessel outgrows its usefulness, whichever vessel it is. A size
+   that I'm told would have won is one that the vessel really had, and it would have.
 
 ## Other rules
 - The spring is a source like any other. If it runs dry during a fill, the vessel keeps what it got.
 - A vessel grows after the pour has stopped, so that pour doesn't run on into the new room. Topping
   it up afterward is another brimming.
 - A move that would shift no water is refused, and isn't counted.
+- A move gives each vessel at most one warning, and the size that would have won comes first. The
+  winning move gives none.
 - Undo and restart turn back time, growth included, and cost nothing. Nor does a hint.
 - Once everyone is served, no more moves are taken.
 - Each village has a thimble of its own, so no size carries over from the last.

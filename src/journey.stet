@@ -51,7 +51,7 @@ fn Journey.make(edit self, move: Move) -> Text {
 
   after = @game.position()
   var parts: List<Text> = [screen.narration(village, move, before, after)]
-  parts.append(screen.warnings(village, before, @game))
+  parts.append(screen.warnings(village, @game))
   parts.push(screen.square(village, @game))
   if after.is_won() {
     edit best = @scores.get_or_insert(@number, @game.pours())

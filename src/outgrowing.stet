@@ -5,6 +5,60 @@ import ./solver { played, shortest_win }
 
 part proofs/outgrowing
 
+pub type Warning = should_be_smaller(size: Cups) | too_big_to_brim
+
+// Returns the warning that the game's last move has earned the vessel, if any.
+pub fn warning(game: Game, vessel: Int) -> Warning? {
+  require game.pours() > 0, 0 <= vessel < game.position().vessels.size
+
+  // A warning is given just when one is due.
+  claim (result is not none) == is_warning_due(game, vessel)
+
+  // What it says is true, and a size that would have saved the game is always told.
+  claim if result is some(:too_big_to_brim) {
+    has_just_become_too_big(game, vessel) and not is_to_blame(game, vessel)
+  }
+
+  claim if result is some(:should_be_smaller(size)) {
+    has_just_become_hopeless(game)
+      and was_useful_at(game, vessel, size)
+      and every larger: Cups { larger <= size or not was_useful_at(game, vessel, larger) }
+  }
+
+  if game.position().is_won() { return none }
+  if game.pours_to_undo() == 1 and last_useful_size(game, vessel) is some(size) {
+    return :should_be_smaller(size)
+  }
+
+  before = game.position_after(game.pours() - 1)
+  if is_outgrown(game.position(), vessel) and not is_outgrown(before, vessel) {
+    :too_big_to_brim
+  } else {
+    none
+  }
+}
+
+pub spec fn is_warning_due(game: Game, vessel: Int) -> Bool {
+  not game.position().is_won()
+    and (has_just_become_too_big(game, vessel) or is_to_blame(game, vessel))
+}
+
+spec fn has_just_become_too_big(game: Game, vessel: Int) -> Bool {
+  game.pours() > 0
+    and is_too_big(game.position(), vessel)
+    and not is_too_big(game.position_after(game.pours() - 1), vessel)
+}
+
+spec fn has_just_become_hopeless(game: Game) -> Bool {
+  game.pours() > 0
+    and cannot_be_won(game.position())
+    and not cannot_be_won(game.position_after(game.pours() - 1))
+}
+
+spec fn is_to_blame(game: Game, vessel: Int) -> Bool {
+  has_just_become_hopeless(game) and any size: Cups { was_useful_at(game, vessel, size) }
+}
+
 // True if the vessel is enchanted, and bigger than all the water that's left.
 pub fn is_outgrown(position: Position, vessel: Int) -> Bool {
   require 0 <= vessel < position.vessels.size
@@ -89,7 +143,7 @@ spec fn was_useful_at(game: Game, vessel: Int, size: Cups) -> Bool {
 
 // Returns the latest of the vessel's earlier sizes at which the puzzle could be won from here, if
 // it could shrink back.
-pub fn last_useful_size(game: Game, vessel: Int) -> Cups? {
+fn last_useful_size(game: Game, vessel: Int) -> Cups? {
   require 0 <= vessel < game.position().vessels.size
   claim if result is some(size) { was_useful_at(game, vessel, size) }
   claim every size: Cups {

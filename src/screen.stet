@@ -2,7 +2,7 @@
 import unicode
 import ./commands { Verb, cups, spelling }
 import ./game { Game, cannot_be_won }
-import ./outgrowing { is_outgrown, last_useful_size }
+import ./outgrowing { Warning, is_outgrown, is_warning_due, warning }
 import ./position { Move, Position, Refusal }
 import ./villages { Village }
 
@@ -115,27 +115,38 @@ pub fn narration(village: Village, move: Move, before: Position, after: Position
   text
 }
 
-// Warns of each vessel that outgrew its usefulness in the move that was just made from `before`.
-pub fn warnings(village: Village, before: Position, game: Game) -> List<Text> {
-  after = game.position()
-  if after.is_won() { return [] }
+// Warns of each vessel that outgrew its usefulness in the move that was just made.
+pub fn warnings(village: Village, game: Game) -> List<Text> {
+  require game.pours() > 0
+  claim every at in 0..game.position().vessels.size {
+    if warning(game, at) is some(due) {
+      result.has(warning_text(village, game.position(), at, due))
+    }
+  }
 
-  is_newly_hopeless = game.pours_to_undo() == 1
+  claim result.size
+    == range_list(0, game.position().vessels.size).count(at => is_warning_due(game, at))
+
   var found = List<Text>()
-  for at, name in village.vessel_names {
-    heading = "Warning: the {name} has outgrown its usefulness."
-    if is_newly_hopeless and last_useful_size(game, at) is some(size) {
-      found.push(
-        "{heading}\nIf only it could shrink back to {cups(size)}, you could still serve everyone."
-      )
-    } else if is_outgrown(after, at) and not is_outgrown(before, at) {
-      found.push(
-        "{heading}\nWith {cups(after.water_left())} left it can never brim again, though it still holds water."
-      )
+  for at in 0..game.position().vessels.size {
+    invariant found.size == range_list(0, at).count(done => is_warning_due(game, done))
+
+    if warning(game, at) is some(due) {
+      found.push(warning_text(village, game.position(), at, due))
     }
   }
 
   found
+}
+
+fn warning_text(village: Village, position: Position, vessel: Int, due: Warning) -> Text {
+  reason = match due {
+    :should_be_smaller(size) =>
+      "If only it could shrink back to {cups(size)}, you could still serve everyone."
+    :too_big_to_brim => "With {cups(position.water_left())} left it can never brim again, though it still holds water."
+  }
+
+  "Warning: the {village.vessel_names[vessel]} has outgrown its usefulness.\n{reason}"
 }
 
 pub fn refusal(village: Village, position: Position, reason: Refusal) -> Text {

@@ -1,3 +1,4 @@
+import ./outgrowing
 import ./solver
 
 // These pars were worked out by a separate program, when the villages were chosen.
@@ -26,4 +27,12 @@ test "one letter picks any name in a village, and an amount picks a villager" {
 test "every village's first vessel is an enchanted thimble" {
   place = all[each(0..all.size)]
   expect place.vessel_names[0] == "thimble" and place.start.vessels[0].is_enchanted()
+}
+
+// A warning only comes with a move, and an enchanted vessel that began full might never brim.
+test "every vessel starts with room, and none starts outgrown" {
+  start = all[each(0..all.size)].start
+  for at, vessel in start.vessels {
+    expect vessel.water < vessel.capacity and not outgrowing.is_outgrown(start, at)
+  }
 }
