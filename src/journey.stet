@@ -1,5 +1,5 @@
 // A whole sitting at the game: takes each line that's typed, and returns what to print.
-import ./commands
+import ./commands { Command }
 import ./game { Game }
 import ./position { Move }
 import ./screen
@@ -25,6 +25,13 @@ fn Journey.village(self) -> read Village {
 pub fn Journey.greeting(self) -> Text { "{screen.welcome}\n\n{screen.arrival(@number, @game)}" }
 
 pub fn Journey.respond(edit self, line: Str) -> Text {
+  // A line that isn't understood changes nothing.
+  spec was = old self
+  claim if commands.parse(line, was.village(), was.game.position()) fails { identical(self, was) }
+  claim if commands.parse(line, was.village(), was.game.position()) returns command {
+    if was.is_unmoved_by(command) { identical(self, was) } else { is_obeyed(was, command, self) }
+  }
+
   command = commands.parse(line, @village(), @game.position()) catch e { return e.message }
   match command {
     :make(move) => @make(move)
@@ -41,6 +48,44 @@ pub fn Journey.respond(edit self, line: Str) -> Text {
       "Goodbye."
     }
   }
+}
+
+// True if the command is refused, or only asks for something.
+spec fn Journey.is_unmoved_by(self, command: Command) -> Bool {
+  match command {
+    :make(move) => @game.position().is_won() or @game.position().refusal(move) is not none
+    :undo(pours) => pours > @game.pours()
+    :restart => @game.pours() == 0
+    :hint | :look | :list_villages | :help => true
+    :next | :visit(_) | :quit => false
+  }
+}
+
+// What any other command does, and what it leaves alone.
+spec fn is_obeyed(was: Journey, command: Command, now: Journey) -> Bool {
+  now.is_over == (was.is_over or command is :quit)
+    and (command is :next | :visit(_) or now.number == was.number)
+    and match command {
+      :make(move) => was.game.position().after(move) == now.game.position()
+        and now.game.pours() == was.game.pours() + 1
+        and is_rewound(now.game, 1, was.game)
+      :undo(pours) => is_rewound(was.game, pours, now.game)
+      :restart => is_rewound(was.game, was.game.pours(), now.game)
+      :next => now.number == was.next_village() and now.is_just_arrived()
+      :visit(number) => now.number == number and now.is_just_arrived()
+      :quit | :hint | :look | :list_villages | :help => now.game == was.game
+    }
+}
+
+// True if `shorter` is `longer` without that many of its last pours.
+spec fn is_rewound(longer: Game, pours: Int, shorter: Game) -> Bool {
+  pours >= 0
+    and shorter.pours() == longer.pours() - pours
+    and every at in 0..=shorter.pours() { shorter.position_after(at) == longer.position_after(at) }
+}
+
+spec fn Journey.is_just_arrived(self) -> Bool {
+  @game.pours() == 0 and @game.position() == @village().start
 }
 
 fn Journey.make(edit self, move: Move) -> Text {
