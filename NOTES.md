@@ -21,6 +21,7 @@
 8. I'm warned on the very move that a vessel outgrows its usefulness, whichever vessel it is. A size
    that I'm told would have won is one that the vessel really had, and it would have.
 9. A line that's refused, isn't understood or only asks for something leaves my game as it was.
+10. A best score is the fewest pours in which I really won that village, so it's never below par.
 
 ## Other rules
 - The spring is a source like any other. If it runs dry during a fill, the vessel keeps what it got.

@@ -1,8 +1,9 @@
 // A whole sitting at the game: takes each line that's typed, and returns what to print.
 import ./commands { Command }
-import ./game { Game }
+import ./game { Game, was_played }
 import ./position { Move }
 import ./screen
+import ./solver { wins }
 import ./villages { Village }
 
 pub type Journey {
@@ -11,8 +12,27 @@ pub type Journey {
   scores: Map<villages.Number, Int> = Map(),  // The fewest pours, for each village that's served.
   pub readonly is_over: Bool = false,
 }
+  // The game is the puzzle of the village that it's scored for.
+  claim @game.start() == villages.numbered(@number).start
+  // Each score is the length of a real win.
+  claim every number, best in @scores { can_be_won_in(number, best) }
+
+spec fn can_be_won_in(number: villages.Number, pours: Int) -> Bool {
+  any moves: List<Move> {
+    wins(villages.numbered(number).start, moves) and moves.size == pours
+  }
+}
+
+// No score is below the par that any game in that village gives.
+pub proof fn scores_never_beat_par(journey: Journey, number: villages.Number, game: Game) {
+  require game.start() == villages.numbered(number).start
+  claim if journey.scores.get(number) is some(best) { game.par() is some(par) and par <= best }
+}
 
 pub fn Journey.new(number: villages.Number) -> Journey {
+  claim result.number == number and result.is_just_arrived()
+  claim result.scores.is_empty() and not result.is_over
+
   Journey { number, game: Game(villages.numbered(number).start) }
 }
 
@@ -65,6 +85,11 @@ spec fn Journey.is_unmoved_by(self, command: Command) -> Bool {
 spec fn is_obeyed(was: Journey, command: Command, now: Journey) -> Bool {
   now.is_over == (was.is_over or command is :quit)
     and (command is :next | :visit(_) or now.number == was.number)
+    and if command is :make(_) and now.game.position().is_won() {
+      is_scored(was, now)
+    } else {
+      now.scores == was.scores
+    }
     and match command {
       :make(move) => was.game.position().after(move) == now.game.position()
         and now.game.pours() == was.game.pours() + 1
@@ -74,6 +99,15 @@ spec fn is_obeyed(was: Journey, command: Command, now: Journey) -> Bool {
       :next => now.number == was.next_village() and now.is_just_arrived()
       :visit(number) => now.number == number and now.is_just_arrived()
       :quit | :hint | :look | :list_villages | :help => now.game == was.game
+    }
+}
+
+// A win is kept unless an earlier one was shorter, and no other village's score changes.
+spec fn is_scored(was: Journey, now: Journey) -> Bool {
+  pours = now.game.pours()
+  now.scores.get(now.number) == min(pours, was.scores.get(now.number) else pours)
+    and every other: villages.Number {
+      other == now.number or now.scores.get(other) == was.scores.get(other)
     }
 }
 
@@ -99,6 +133,7 @@ fn Journey.make(edit self, move: Move) -> Text {
   parts.append(screen.warnings(village, @game))
   parts.push(screen.square(village, @game))
   if after.is_won() {
+    proof was_played(@game, @game.pours())
     edit best = @scores.get_or_insert(@number, @game.pours())
     best = min(best, @game.pours())
     parts.push("\n{screen.victory(village, @game)}\n{screen.way_onward(@scores)}")
@@ -121,7 +156,7 @@ fn Journey.next_village(self) -> villages.Number {
 }
 
 fn Journey.visit(edit self, number: villages.Number) -> Text {
+  @game = Game(villages.numbered(number).start)
   @number = number
-  @game = Game(@village().start)
   screen.arrival(number, @game)
 }
