@@ -22,6 +22,7 @@
    that I'm told would have won is one that the vessel really had, and it would have.
 9. A line that's refused, isn't understood or only asks for something leaves my game as it was.
 10. A best score is the fewest pours in which I really won that village, so it's never below par.
+11. Every line gets an answer. No search goes on forever.
 
 ## Other rules
 - The spring is a source like any other. If it runs dry during a fill, the vessel keeps what it got.

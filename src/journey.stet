@@ -45,6 +45,8 @@ fn Journey.village(self) -> read Village {
 pub fn Journey.greeting(self) -> Text { "{screen.welcome}\n\n{screen.arrival(@number, @game)}" }
 
 pub fn Journey.respond(edit self, line: Str) -> Text {
+  claim terminates
+
   // A line that isn't understood changes nothing.
   spec was = old self
   claim if commands.parse(line, was.village(), was.game.position()) fails { identical(self, was) }

@@ -1,4 +1,5 @@
 import ./position { Villager }
+import ./villages
 
 // A thimble of 4 that grows by 1, a jug of 9, and one villager.
 fn square(spring: Cups, thimble: Cups = 0, jug: Cups = 0, wants: Cups = 1) -> Position {
@@ -49,4 +50,25 @@ test "a size that the vessel skipped isn't offered, even if it would win" {
 test "there's none if it hasn't grown, or if no size would help" {
   expect useful_size_after(0, [1]) is none
   expect useful_size_after(3, [2, 3]) is none
+}
+
+// A warning's search begins at a position that play may never reach, so it needs its own limit.
+test "even if vessels could shrink, no village has more than 150,000 positions to search" {
+  set_time_limit(120s)
+  start = villages.all[each(0..villages.count)].start
+  var seen = Set.of([start]), unexplored: List<Position> = [start]
+  while unexplored.pop() is some(position) {
+    var neighbors = position.candidate_moves().filter_map(move => position.after(move))
+    for at, vessel in position.vessels {
+      if vessel.capacity > start.vessels[at].capacity {
+        neighbors.push(shrunk(position, at, vessel.capacity - vessel.growth))
+      }
+    }
+
+    for next in neighbors {
+      if next.water_left() >= next.water_wanted() and seen.add(next) { unexplored.push(next) }
+    }
+
+    expect seen.size <= 150_000
+  }
 }

@@ -1,7 +1,7 @@
 // Finds the shortest way to serve everyone, or shows that there's none.
 import ./position { Move, Position }
 
-part proofs/solver
+part proofs/solver, proofs/solver_ends
 
 // The shortest way to each position that has been reached so far.
 type Routes = Map<Position, List<Move>>
@@ -20,6 +20,7 @@ pub spec fn wins(start: Position, moves: [Move]) -> Bool {
 // The search is breadth first, and has no limit, so none is never a guess. It ends because the
 // water is limited, and a vessel stops growing once it's bigger than all of it.
 pub fn shortest_win(start: Position) -> List<Move>? {
+  claim terminates
   claim if result is some(route) { wins(start, route) }
 
   // If any moves at all win, then a route is found, and it's no longer than they are.
@@ -30,8 +31,11 @@ pub fn shortest_win(start: Position) -> List<Move>? {
   var routes: Routes = Map(), frontier: List<Position> = [start]
   routes[start] = []
   spec var depth = 0
+  proof are_few(start, routes)
   while not frontier.is_empty() {
     invariant depth >= 0 and is_searched(start, routes, frontier, depth)
+    invariant routes.size <= position_limit(start)
+    decreases position_limit(start) - routes.size + frontier.size  // The positions left to explore.
 
     if frontier.first_where(position => position.is_won()) is some(won) {
       proof no_shorter_win(start, routes, depth)
@@ -39,7 +43,9 @@ pub fn shortest_win(start: Position) -> List<Move>? {
     }
 
     var next_frontier = List<Position>()
+    spec known = routes.size
     for at, position in frontier {
+      invariant routes.size == known + next_frontier.size
       invariant routes.get(start) is some(first) and first.size == 0
       invariant are_true(start, routes)
       invariant every reached in frontier {
@@ -61,6 +67,7 @@ pub fn shortest_win(start: Position) -> List<Move>? {
       proof stay_true(start, position, before, routes)
     }
 
+    proof are_few(start, routes)
     frontier = next_frontier
     spec depth += 1
   }
@@ -77,6 +84,7 @@ pub fn shortest_win(start: Position) -> List<Move>? {
 fn explore(position: Position, edit routes: Routes, edit found: List<Position>) {
   require routes.has(position)
   claim is_extension(old routes, routes, position)
+  claim routes.size - found.size == (old routes).size - (old found).size
   claim every move: Move { has_outcome(routes, position, move) }
   claim every reached: Position {
     found.has(reached)
@@ -86,6 +94,7 @@ fn explore(position: Position, edit routes: Routes, edit found: List<Position>) 
   moves = position.candidate_moves()
   for at, move in moves {
     invariant is_extension(old routes, routes, position)
+    invariant routes.size - found.size == (old routes).size - (old found).size
     invariant every tried in moves[..at] { has_outcome(routes, position, tried) }
     invariant every reached: Position {
       found.has(reached)

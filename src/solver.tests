@@ -1,4 +1,5 @@
 import ./position { Cups, Vessel, Villager }
+import ./villages
 
 fn puzzle(spring: Cups, vessels: List<Vessel>, wants: [Cups]) -> Position {
   Position { spring, vessels, villagers: wants.map(cups => Villager { wants: cups }) }
@@ -25,6 +26,18 @@ test "the small amount has to be served before the thimble outgrows it" {
 }
 
 test "with nobody waiting, it takes no moves" { expect shortest_win(puzzle(0, [], []))?.size == 0 }
+
+// The proof that the search ends has a huge limit. This is the one that keeps replies quick, since
+// a search from later in a game only meets positions that are counted here.
+test "a search that never found a win would still stop within 20,000 positions, in any village" {
+  start = villages.all[each(0..villages.count)].start
+  var routes: Routes = Map(), unexplored: List<Position> = [start]
+  routes[start] = []
+  while unexplored.pop() is some(position) {
+    explore(position, edit routes, edit unexplored)
+    expect routes.size <= 20_000
+  }
+}
 
 // A plain model, written from the spec. It shares no code with the rules or the search, and skips
 // no position. The spring is the vessel at index 0, which has no room.
