@@ -6,6 +6,8 @@ import ./screen
 import ./solver { wins }
 import ./villages { Village }
 
+part proofs/journey
+
 pub type Journey {
   number: villages.Number,
   game: Game,
@@ -52,6 +54,11 @@ pub fn Journey.respond(edit self, line: Str) -> Text {
   claim if commands.parse(line, was.village(), was.game.position()) fails { identical(self, was) }
   claim if commands.parse(line, was.village(), was.game.position()) returns command {
     if was.is_unmoved_by(command) { identical(self, was) } else { is_obeyed(was, command, self) }
+  }
+
+  // Each warning that a move has earned is in the reply.
+  claim if @game.pours() > was.game.pours() {
+    every warning in screen.warnings(@village(), @game) { result.contains(warning) }
   }
 
   command = commands.parse(line, @village(), @game.position()) catch e { return e.message }
@@ -125,6 +132,17 @@ spec fn Journey.is_just_arrived(self) -> Bool {
 }
 
 fn Journey.make(edit self, move: Move) -> Text {
+  spec was = old self
+  claim if was.is_unmoved_by(:make(move)) {
+    identical(self, was)
+  } else {
+    is_obeyed(was, :make(move), self)
+  }
+
+  claim if @game.pours() > was.game.pours() {
+    every warning in screen.warnings(@village(), @game) { result.contains(warning) }
+  }
+
   village = @village()
   before = copy @game.position()
   if before.is_won() { return screen.already_won }
@@ -141,10 +159,13 @@ fn Journey.make(edit self, move: Move) -> Text {
     parts.push("\n{screen.victory(village, @game)}\n{screen.way_onward(@scores)}")
   }
 
+  proof joined_has_each(parts, "\n")
   parts.join("\n")
 }
 
 fn Journey.undo(edit self, pours: Int) -> Text {
+  claim @game.pours() <= (old self).game.pours()
+
   if @game.pours() == 0 { return "You haven't poured anything yet." }
   if pours > @game.pours() { return "You've only made {screen.pours(@game.pours())}." }
   @game.rewind(@game.pours() - pours)
@@ -158,6 +179,8 @@ fn Journey.next_village(self) -> villages.Number {
 }
 
 fn Journey.visit(edit self, number: villages.Number) -> Text {
+  claim @game.pours() == 0
+
   @game = Game(villages.numbered(number).start)
   @number = number
   screen.arrival(number, @game)
