@@ -1,0 +1,181 @@
+// Compares what's printed with a plain account of the same game. The account keeps its own history,
+// and relies only on the proved rules and search, so it shares nothing with the wording or
+// warnings.
+import ./journey { Journey }
+import ./position { Vessel }
+import ./solver { shortest_win }
+
+data Account { village: Village, par: Int, history: List<Position> }
+
+fn Account.new(number: villages.Number) -> Account {
+  village = villages.numbered(number)
+  par = shortest_win(village.start)?.size else panic("every village can be won")
+  Account { village, par, history: [village.start] }
+}
+
+fn Account.now(self) -> read Position { @history[@history.size - 1] }
+
+fn counted(count: Int, noun: Str) -> Text { "{count} {noun}{if count == 1 { "" } else { "s" }}" }
+
+fn all_cups(position: Position) -> Int {
+  position.spring + position.vessels.sum(each => each.water)
+}
+
+fn cannot_brim(position: Position, at: Int) -> Bool {
+  position.vessels[at].growth > 0 and all_cups(position) < position.vessels[at].capacity
+}
+
+fn can_win(position: Position) -> Bool { shortest_win(position) is not none }
+
+// Makes an allowed move, and returns the lines that should be printed, as far as any score.
+fn Account.make(edit self, move: Move) -> List<Text> {
+  before = copy @now()
+  @history.push(before.after(move) else panic("the move is allowed"))
+  @story(move, before) + @warnings(before) + @square()
+}
+
+fn Account.story(self, move: Move, before: Position) -> List<Text> {
+  names = @village.vessel_names
+  told = match move {
+    :fill(at) => "You draw {counted(before.spring - @now().spring, "cup")} into the {names[at]}."
+      + if @now().spring == 0 { " The spring runs dry." } else { "" }
+    :pour(from, to) => {
+      poured = counted(@now().vessels[to].water - before.vessels[to].water, "cup")
+      "You pour {poured} from the {names[from]} into the {names[to]}."
+    }
+    :empty(at) => {
+      spilled = counted(@now().spilled - before.spilled, "cup")
+      "You tip {spilled} from the {names[at]} onto the cobbles."
+    }
+    :serve(_, who) => {
+      wish = counted(before.villagers[who].wants, "cup")
+      "{@village.villager_names[who]} takes exactly {wish}, and thanks you."
+    }
+  }
+
+  (:fill(at) | :pour(_, at)) = move else return [told]
+  was = before.vessels[at]
+  if was.growth == 0 or @now().vessels[at].water < was.capacity { return [told] }
+  grown = was.capacity + was.growth
+  [told, "The {names[at]} brims, shivers, and grows from {was.capacity} to {grown} cups!"]
+}
+
+fn Account.warnings(self, before: Position) -> List<Text> {
+  if @now().is_won() { return [] }
+
+  is_lost = not can_win(@now()) and can_win(before)
+  var lines = List<Text>()
+  for at, name in @village.vessel_names {
+    heading = "Warning: the {name} has outgrown its usefulness."
+    if is_lost and @saving_size(at) is some(size) {
+      wish = "If only it could shrink back to {counted(size, "cup")}"
+      lines += [heading, "{wish}, you could still serve everyone."]
+    } else if cannot_brim(@now(), at) and not cannot_brim(before, at) {
+      left = counted(all_cups(@now()), "cup")
+      lines += [heading, "With {left} left it can never brim again, though it still holds water."]
+    }
+  }
+
+  lines
+}
+
+// Tries the sizes in the history, so it can't come up with one that the vessel never had.
+fn Account.saving_size(self, at: Int) -> Int? {
+  vessel = @now().vessels[at]
+  var sizes = @history.map(earlier => earlier.vessels[at].capacity)
+  sizes.dedup()
+  sizes.last_where(size => {
+    var wished = copy @now()
+    overflow = max(vessel.water - size, 0)
+    wished.vessels[at] = Vessel { ..vessel, capacity: size, water: vessel.water - overflow }
+    wished.spring += overflow
+    size < vessel.capacity and can_win(wished)
+  })
+}
+
+fn Account.square(self) -> List<Text> {
+  now = @now()
+  var lines = List<Text>()
+  for at, vessel in now.vessels {
+    gauge = "~".repeat(vessel.water).pad_end(vessel.capacity, '.')
+    var row = "{@village.vessel_names[at]} {vessel.water} of {vessel.capacity} [{gauge}]"
+    if cannot_brim(now, at) and not now.is_won() {
+      row += " can't brim again"
+    } else if vessel.growth > 0 {
+      row += " grows by {vessel.growth}"
+    }
+
+    lines.push(row)
+  }
+
+  lines.push("Spring: {counted(now.spring, "cup")}. Pours: {@history.size - 1}, par {@par}.")
+  var waiting = List<Text>(), wanted = 0
+  for at, villager in now.villagers {
+    if villager.is_served { continue }
+    waiting.push("{@village.villager_names[at]} wants {villager.wants}")
+    wanted += villager.wants
+  }
+
+  lines.push(if waiting.is_empty() { "Everyone is served." } else { "{waiting.join(", ")}." })
+  if can_win(now) { return lines }
+
+  lines.push(
+    if all_cups(now) < wanted {
+      "Hopeless: the villagers still want {counted(wanted, "cup")}, and you have {all_cups(now)} in all."
+    } else {
+      "Hopeless: there's enough water, but no way at all to measure it out."
+    }
+  )
+
+  wasted = @history.reversed().find_where(can_win) else panic("the start can be won")
+  lines + ["Undo {counted(wasted, "pour")} to have a chance again, or restart."]
+}
+
+// Makes the move in both. The spacing of the columns, and a win's score, are left to other tests.
+fn expect_same_move(edit journey: Journey, edit account: Account, move: Move) {
+  printed = journey.respond(spelling(move, account.village)).cut_text("\n\n").0.lines()
+  expect printed.map(line => line.words().list().join(" ")) == account.make(move)
+}
+
+fn allowed_moves(position: Position) -> List<Move> {
+  if position.is_won() { return [] }
+  position.candidate_moves().filter(move => position.refusal(move) is none)
+}
+
+test "every move on or just off a village's best route is told as the account tells it" {
+  set_time_limit(120s)
+  number = each(1..=villages.count)
+  var journey = Journey(number), account = Account(number)
+  for best in shortest_win(account.village.start) else panic("every village can be won") {
+    for move in allowed_moves(account.now()) {
+      var strayed_journey = copy journey, strayed_account = copy account
+      expect_same_move(edit strayed_journey, edit strayed_account, move)
+    }
+
+    expect_same_move(edit journey, edit account, best)
+  }
+}
+
+type Choice = Int where 0 <= it <= 23
+type Step = best_move | any_move(Choice) | undo
+type Steps = List<Step> where it.size <= 24
+
+test "a wandering game is told as the account tells it" (number: villages.Number, steps: Steps) {
+  set_time_limit(120s)
+  var journey = Journey(number), account = Account(number)
+  for step in steps {
+    moves = allowed_moves(account.now())
+    match step {
+      :best_move => if shortest_win(account.now()) is some([best, ..]) {
+        expect_same_move(edit journey, edit account, best)
+      }
+      :any_move(choice) => if moves.size > 0 {
+        expect_same_move(edit journey, edit account, moves[choice % moves.size])
+      }
+      :undo => {
+        _ = journey.respond("undo")
+        account.history.truncate(max(account.history.size - 1, 1))
+      }
+    }
+  }
+}
