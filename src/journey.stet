@@ -174,8 +174,22 @@ fn Journey.undo(edit self, pours: Int) -> Text {
 
 // The road is a ring, and passes by any village that's been served, unless they all have.
 fn Journey.next_village(self) -> villages.Number {
+  claim every other: villages.Number {
+    if not @scores.has(other) {
+      not @scores.has(result) and @steps_to(result) <= @steps_to(other)
+    }
+  }
+
+  claim if every other: villages.Number { @scores.has(other) } { @steps_to(result) == 1 }
+
   ahead = List.filled_by(villages.count, steps => (@number + steps) % villages.count + 1)
+  prove every other: villages.Number { ahead[@steps_to(other) - 1] == other }
   ahead.first_where(number => not @scores.has(number)) else ahead[0]
+}
+
+// How far along the road a village is. This one is a whole round away.
+spec fn Journey.steps_to(self, number: villages.Number) -> Int {
+  if number > @number { number - @number } else { number + villages.count - @number }
 }
 
 fn Journey.visit(edit self, number: villages.Number) -> Text {
