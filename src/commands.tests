@@ -1,4 +1,4 @@
-import ./position { Cups }
+import ./position { Cups, Vessel }
 import ./villages
 
 // Nether Puddle has a thimble of 3 and a jug of 4. Dunstan wants 1 cup, and Edith 5.
@@ -22,6 +22,20 @@ test "a blank line looks around" { expect read(each("", "  ", "look")) == :look 
 
 test "one name is enough for a serving" {
   expect read(each("serve jug", "serve dunstan"), thimble: 2, jug: 1) == :make(:serve(1, 0))
+}
+
+test "either name finds its partner, for any vessel and villager in any village" {
+  village = villages.all[each(0..villages.all.size)]
+  for vessel, vessel_name in village.vessel_names {
+    for villager, villager_name in village.villager_names {
+      var position = village.start
+      wants = position.villagers[villager].wants
+      position.vessels[vessel] = Vessel { capacity: wants, water: wants }
+      for name in [vessel_name, villager_name] {
+        expect parse("serve {name}", village, position) == :make(:serve(vessel, villager))
+      }
+    }
+  }
 }
 
 test "a serving isn't guessed at" {

@@ -33,6 +33,12 @@ test "a refused move is explained, and isn't counted" {
   expect reply(2, "f j, f j, dance, look") == reply(2, "f j, look")
 }
 
+test "a refusal names the vessel and the villager that it's about" {
+  expect reply(5, "f j, {each("e p", "p p j", "s p b")}") == "The pail is empty."
+  expect reply(5, "f j, f p, p j p") == "The pail is already full."
+  expect reply(1, "f t, s t, f t, s t b") == "Bram has already been served."
+}
+
 const first_win = "f t, s t, f t, s t, f t, f t, s t"
 
 test "a win is scored against par, and ends the pouring" {
@@ -40,6 +46,36 @@ test "a win is scored against par, and ends the pouring" {
   expect reply(2, "f j, p j t, s j, f j, p j t, p j t, s t")
     .contains("in 7 pours. That's 1 over par.")
   expect reply(1, "{first_win}, f t") == screen.already_won
+}
+
+test "a win says how far over par it was, what became of the thimble, and what to do next" {
+  expect reply(2, "f j, p j t, s j, p t j, p j t, f j, p j t, p j t, s t").ends_with("""
+      Everyone is served.
+
+    Nether Puddle is served, in 9 pours. That's 3 over par.
+    You leave the thimble in the square. The sparrows are bathing in it.
+    Type next to walk on, or restart to try again.
+    """)
+}
+
+test "an arrival tells that village's own tale" {
+  expect reply(1, "village 6") == """
+    == Walnut Bottom (village 6 of 12) ==
+    The thimble rolled into a walnut shell, and the enchantment rubbed off.
+    There isn't an honest jug in the place, nor a cup to spare.
+
+      thimble  0 of 2  [..]    grows by 1
+      walnut   0 of 4  [....]  grows by 2
+      Spring: 15 cups. Pours: 0, par 10.
+      Clem wants 1, Dot wants 5, Elias wants 9.
+    """
+}
+
+test "help has a line for each command" {
+  verb = each(commands.Verb.all)
+  expect reply(1, "help")
+    .lines()
+    .any(line => line.starts_with("  {verb.usage}  ") and line.ends_with(verb.purpose))
 }
 
 test "undo and restart turn back the water, the growth and the count" {

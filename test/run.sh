@@ -10,6 +10,12 @@ printf '\377\033[2J\n' | "$PROGRAM" > out
 grep -qF "I don't know that command" out
 test "$(tr -d '\n -~' < out | wc -c)" -eq 0
 
+# Input that can't be read is reported, and isn't taken for the end of the game.
+status=0
+"$PROGRAM" < . > out 2> errors || status=$?
+test "$status" -eq 2
+grep -qF 'thimble: "standard input"' errors
+
 # A line of 10 MB doesn't upset the game.
 { yes 'fill ' | tr -d '\n' | head -c 10000000; printf '\nfill thimble\n'; } | "$PROGRAM" > out
 grep -qF 'Say it like this: fill VESSEL' out
