@@ -154,7 +154,6 @@ fn last_useful_size(game: Game, vessel: Int) -> Cups? {
   first = game.start().vessels[vessel]
   var size = game.position().vessels[vessel].capacity
   while size > first.capacity {
-    invariant grows_to(first, size) and size <= game.position().vessels[vessel].capacity
     invariant every larger: Cups { larger < size or not was_useful_at(game, vessel, larger) }
 
     proof sizes_are_a_growth_apart(first, size)

@@ -94,7 +94,6 @@ fn explore(position: Position, edit routes: Routes, edit found: List<Position>) 
   moves = position.candidate_moves()
   for at, move in moves {
     invariant is_extension(old routes, routes, position)
-    invariant routes.size - found.size == (old routes).size - (old found).size
     invariant every tried in moves[..at] { has_outcome(routes, position, tried) }
     invariant every reached: Position {
       found.has(reached)

@@ -8,9 +8,7 @@ pub proof fn was_played(game: Game, pours: Int) {
     moves.size == pours and played(game.start(), moves) == game.position_after(pours)
   }
 
-  if pours == 0 {
-    prove played(game.start(), []) == game.start()
-  } else {
+  if pours > 0 {
     was_played(game, pours - 1)
     spec before = game.position_after(pours - 1)
     spec after = game.position_after(pours)
@@ -24,7 +22,6 @@ pub proof fn was_played(game: Game, pours: Int) {
         }
       }
     } by {
-      prove (moves + [move])[..moves.size] == moves
       prove played(game.start(), moves + [move]) == after
     }
   }

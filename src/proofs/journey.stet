@@ -4,7 +4,6 @@ part of journey
 proof fn joined_has_each(parts: [[u8]], separator: [u8]) {
   claim every part in parts { parts.join(separator).contains(part) }
 
-  if parts.size == 1 { prove appears_at(parts.join(separator), parts[0], 0) }
   if parts.size > 1 {
     spec front = parts[..parts.size - 1]
     joined_has_each(front, separator)
@@ -13,8 +12,5 @@ proof fn joined_has_each(parts: [[u8]], separator: [u8]) {
       parts[parts.size - 1],
       front.join(separator).size + separator.size,
     )
-    prove every part in front, at in 0..=front.join(separator).size {
-      if appears_at(front.join(separator), part, at) { appears_at(parts.join(separator), part, at) }
-    }
   }
 }

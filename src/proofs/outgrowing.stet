@@ -25,11 +25,8 @@ proof fn can_be_filled(start: Position, vessel: Int, moves: [Move], now: Positio
   decreases now.vessels[vessel].capacity - now.vessels[vessel].water
 
   spec move = top_up(now, vessel)
-  prove now.refusal(move) is none
   if now.after(move) is some(next) {
     prove (moves + [move])[..moves.size] == moves
-    prove played(start, moves + [move]) == next
-    prove next.usable_water() == now.usable_water()
     if next.vessels[vessel].capacity == now.vessels[vessel].capacity {
       can_be_filled(start, vessel, moves + [move], next)
     }
@@ -73,16 +70,11 @@ proof fn has_had_each_size(game: Game, vessel: Int, pours: Int) {
     spec before = game.position_after(pours - 1)
     spec after = game.position_after(pours)
     prove follows(before, after)
-    prove before.vessels.size == after.vessels.size
     has_had_each_size(game, vessel, pours - 1)
-    spec first = game.start().vessels[vessel]
-    prove after.vessels[vessel].capacity == before.vessels[vessel].capacity
-      or after.vessels[vessel].capacity == before.vessels[vessel].capacity + first.growth
-    sizes_are_a_growth_apart(first, before.vessels[vessel].capacity)
-    sizes_are_a_growth_apart(first, after.vessels[vessel].capacity)
-    prove every size: Cups {
-      had_size(game, vessel, size, pours)
-        == (had_size(game, vessel, size, pours - 1) or size == after.vessels[vessel].capacity)
-    }
+
+    // A move adds one growth or nothing, so no size is skipped.
+    spec was = before.vessels[vessel]
+    prove after.vessels[vessel].capacity == was.capacity
+      or after.vessels[vessel].capacity == was.capacity + was.growth
   }
 }

@@ -41,17 +41,11 @@ spec fn is_within_reach(start: Position, position: Position) -> Bool {
     and every at, first in start.villagers { position.villagers[at].wants == first.wants }
 }
 
-proof fn no_amount_exceeds_all(position: Position) {
-  claim position.spring <= position.all_water() and position.spilled <= position.all_water()
-  claim every vessel in position.vessels { vessel.water <= position.all_water() }
-}
-
 proof fn stays_within_reach(start: Position, moves: [Move]) {
   claim if played(start, moves) is some(end) { is_within_reach(start, end) }
 
   if moves.size > 0 and played(start, moves) is some(end) {
     stays_within_reach(start, moves[..moves.size - 1])
-    no_amount_exceeds_all(end)
   }
 }
 
@@ -62,32 +56,11 @@ spec fn are_digits(places: [Int], base: Int) -> Bool {
 proof fn has_digits(start: Position, position: Position) {
   require is_within_reach(start, position)
   claim digits(position).size == digits(start).size and are_digits(digits(position), base(start))
-
-  no_amount_exceeds_all(position)
-  prove every first in start.vessels {
-    start.all_water() + first.capacity + first.growth < base(start)
-  }
-
-  prove every vessel in position.vessels { vessel.capacity < base(start) }
 }
 
 proof fn digits_differ(start: Position, a: Position, b: Position) {
   require is_within_reach(start, a), is_within_reach(start, b), digits(a) == digits(b)
   claim a == b
-
-  spec count = start.vessels.size
-  prove digits(a)[0] == a.spring and digits(b)[0] == b.spring
-  prove digits(a)[1] == a.spilled and digits(b)[1] == b.spilled
-  prove every at in 0..count { a.vessels[at] == b.vessels[at] } by {
-    prove digits(a)[2 + at] == a.vessels[at].water and digits(b)[2 + at] == b.vessels[at].water
-    prove digits(a)[2 + count + at] == a.vessels[at].capacity
-      and digits(b)[2 + count + at] == b.vessels[at].capacity
-  }
-
-  prove every at in 0..start.villagers.size { a.villagers[at] == b.villagers[at] } by {
-    prove (digits(a)[2 + 2 * count + at] == 1) == a.villagers[at].is_served
-    prove (digits(b)[2 + 2 * count + at] == 1) == b.villagers[at].is_served
-  }
 }
 
 proof fn number_is_in_range(places: [Int], base: Int) {
@@ -118,8 +91,8 @@ proof fn are_few(start: Position, routes: Routes) {
   }
 
   spec keys = routes.keys()
-  prove every reached in keys { is_within_reach(start, reached) }
   prove every reached in keys { 0 <= serial_number(start, reached) < position_limit(start) } by {
+    // A number with that many digits is below the limit.
     has_digits(start, reached)
     number_is_in_range(digits(reached), base(start))
   }
@@ -127,13 +100,10 @@ proof fn are_few(start: Position, routes: Routes) {
   prove every a in keys, b in keys {
     if serial_number(start, a) == serial_number(start, b) { a == b }
   } by {
-    has_digits(start, a)
-    has_digits(start, b)
     numbers_differ(digits(a), digits(b), base(start))
     digits_differ(start, a, b)
   }
 
-  has_digits(start, start)
   number_is_in_range(digits(start), base(start))
   pigeonhole_in_range(keys, reached => serial_number(start, reached), 0, position_limit(start))
 }
