@@ -23,7 +23,10 @@ The moves are `fill`, `pour`, `empty` and `serve`, and each counts as one pour. 
 `p j t` is the pour above. Nothing is saved.
 
 ## What's proved
-These hold for any puzzle whose numbers fit in 64 bits, and not just for the twelve.
+The proofs stop at the command that a line is read as, and at the values that are put into words.
+They say nothing of a sum that overflows 64 bits, which would stop the program.
+
+For any puzzle, and not just for the twelve:
 - No move makes water appear or vanish, even when a vessel grows.
 - A fill or a pour stops exactly when its source is empty or its receiver is full.
 - An enchanted vessel grows just when a move fills it to the brim. No move shrinks a vessel, or
@@ -31,17 +34,41 @@ These hold for any puzzle whose numbers fit in 64 bits, and not just for the twe
 - A villager is served at most once, and only with the exact amount.
 - A position is called hopeless only if no sequence of moves, however long, serves everyone.
 - Par can be made and can't be beaten, and the route that hints come from is a shortest win.
-- A vessel that's found to be too big to brim again is never full again, whatever moves follow.
+- The search ends, because there are only so many positions to reach. That limit is far too big to
+  say that it's quick.
+- A vessel that's found to be too big to brim again is never full again, whatever moves follow. Any
+  other enchanted vessel that has room can still be made to grow, up to a size of 2^48 cups.
+- A move earns a vessel a warning just when NOTES.md says that one is due, whichever vessel it is.
+- The size that a warning says would have won is one that the vessel had earlier in that game. The
+  puzzle could be won at that size, and at no later one that the vessel has had.
+
+For any line that's typed, at any point in a sitting:
+- A line that isn't understood, is refused or only asks for something leaves the game and the
+  scores as they were.
+- An allowed move is made and counts as one pour. Undo and restart give back the very positions
+  that came before. A village starts afresh on each arrival, and `next` goes to the nearest one
+  ahead that's still thirsty.
+- A score changes only on a win, and only for that village. It's the fewest pours in which the
+  player has won there, so it's never below par.
+- The reply to a move has each warning that the move earned.
+- Working out the reply never goes on forever.
 
 ## What's only tested
-- Reading commands, and putting those answers into words and pictures.
-- When the warnings are shown, and the earlier size that one of them says would have won.
-- That each village can be won, needs its enchantment, and is solved quickly. That the search ends
-  isn't proved.
-- Travel between villages, and the scores.
+- Reading a line as a command, and the loop that reads lines and prints replies.
+- Putting the answers into words and pictures, including the names and numbers in a warning, the
+  announcement of growth, and showing "Hopeless" whenever it applies. The replies to moves are
+  compared with a plain account of the game, on and just off each village's best route, and in
+  random games.
+- That each village can be won, needs its enchantment, and starts with no vessel outgrown.
+- That replies are quick. In the twelve villages, a search for par or a hint meets at most 20,000
+  positions, and one for a warning at most 150,000.
+- That no line crashes the game. Indexes and sums are checked at run time, and so is that a village
+  can be won. A check that failed would stop the program, and not give a wrong answer.
 
 The solver is also compared with a plain model that pours one cup at a time.
 
 ## The code
 The rules are in src/position.stet, the search in src/solver.stet and the puzzles in
-src/villages.stet. src/journey.stet answers each line, and src/screen.stet has the wording.
+src/villages.stet. src/game.stet keeps one attempt's history, and src/outgrowing.stet decides the
+warnings. src/journey.stet answers each line, and src/screen.stet has the wording. The longer proofs
+are in src/proofs/.
