@@ -93,3 +93,13 @@ test "every move's spelling reads back as that move" {
     expect parse(spelling(move, village), village, village.start) == :make(move)
   }
 }
+
+test "an early into doesn't turn a pour around, or spill the vessel that it names" {
+  expect read("pour into the jug the thimble") fails Misunderstood {
+    message: "Say it like this: pour VESSEL into VESSEL",
+  }
+
+  expect read("empty into the jug") fails Misunderstood {
+    message: "Say it like this: empty VESSEL",
+  }
+}
