@@ -103,3 +103,44 @@ test "an early into doesn't turn a pour around, or spill the vessel that it name
     message: "Say it like this: empty VESSEL",
   }
 }
+
+// The names that the water leaves and reaches. The spring and the ground have none.
+fn ends_of(move: Move, village: Village) -> (Text?, Text?) {
+  names = village.vessel_names
+  match move {
+    :fill(vessel) => (none, names[vessel])
+    :pour(source, receiver) => (names[source], names[receiver])
+    :empty(vessel) => (names[vessel], none)
+    :serve(vessel, villager) => (names[vessel], village.villager_names[villager])
+  }
+}
+
+// True if the line makes a move, and the name after a "from" isn't where the water comes from, or
+// the name after an "into", "in" or "to" isn't where it goes.
+fn is_misread(line: Text) -> Bool {
+  command = read(line, thimble: 2, jug: 1) catch _ { return false }
+  :make(move) = command else return false
+  (source, destination) = ends_of(move, villages.all[1])
+  words = line.words().filter(word => word != "the")
+  for at in 1..words.size {
+    name: Text = words[at]
+    if name is not "thimble" | "jug" | "Dunstan" { continue }
+    if words[at - 1] is "into" | "in" | "to" and destination != name { return true }
+    if words[at - 1] == "from" and source != name { return true }
+  }
+
+  false
+}
+
+// Tries every line of a verb and up to four of these words.
+test "in any word order, a move takes water from and to just where the line says" {
+  choices: List<Text> = ["", "thimble", "jug", "Dunstan", "the", "into", "in", "to", "from"]
+  verb = each("fill", "pour", "empty", "serve")
+  var lines: List<Text> = [verb]
+  for _ in 0..4 {
+    lines = lines.flat_map(line => choices.map(word => "{line} {word}"))
+  }
+
+  misread = lines.first_where(is_misread)
+  expect misread == none
+}
