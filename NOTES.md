@@ -25,6 +25,8 @@
 11. Every line gets an answer. No search goes on forever.
 
 ## Other rules
+- "into" and "to" can be left out. They may only stand before a pour's second vessel or before a
+  villager, and a line that has one anywhere else is refused. "the" is ignored wherever it stands.
 - The spring is a source like any other. If it runs dry during a fill, the vessel keeps what it got.
 - A vessel grows after the pour has stopped, so that pour doesn't run on into the new room. Topping
   it up afterward is another brimming.

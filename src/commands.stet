@@ -38,19 +38,20 @@ pub table Verb | usage: Str                 | purpose: Str {
 // Whether a move is allowed is left to the rules. The position only fills in a serving's other
 // half.
 pub fn parse(line: Str, village: Village, position: Position) -> Command {
-  words: List<Text> =
-    line.lower_ascii().words().map(word => "{word}").filter(word => not is_filler(word))
+  // Only "the" can be dropped. Where "into" or "to" stands says which way the water goes.
+  words: List<Text> = line.lower_ascii().words().map(word => "{word}").filter(word => word != "the")
   first = words.first() else return :look
   verb = Verb.all.first_where(known => known.name.starts_with(first))
     else fail Misunderstood { message: "I don't know that command. Type help for the list." }
 
   match (verb, words[1..]) {
     (:fill, [name]) => :make(:fill(vessel_named(name, village)))
-    (:pour, [source, receiver]) =>
+    (:pour, [source, receiver] | [source, "into" | "to", receiver]) =>
       :make(:pour(vessel_named(source, village), vessel_named(receiver, village)))
     (:empty, [name]) => :make(:empty(vessel_named(name, village)))
     (:serve, [name]) => :make(serving_by_one_name(name, village, position))
-    (:serve, [vessel, villager]) =>
+    (:serve, ["to", name]) => :make(serving_to(villager_named(name, village), village, position))
+    (:serve, [vessel, villager] | [vessel, "into" | "to", villager]) =>
       :make(:serve(vessel_named(vessel, village), villager_named(villager, village)))
     (:undo, []) => :undo(1)
     (:undo, [word] | [word, "pour" | "pours"]) if count_in(word) is some(pours) => :undo(pours)
@@ -65,9 +66,6 @@ pub fn parse(line: Str, village: Village, position: Position) -> Command {
     else => fail Misunderstood { message: "Say it like this: {verb.usage}" }
   }
 }
-
-// "from" isn't one, since it would turn a pour around.
-fn is_filler(word: Str) -> Bool { word == "the" or word == "into" or word == "to" }
 
 fn count_in(word: Str) -> Count? { Count.of(try word.to_int()) }
 
@@ -107,6 +105,10 @@ fn serving_by_one_name(word: Str, village: Village, position: Position) -> Move 
     fail Misunderstood { message: "Name a vessel or a villager there: {names.join(", ")}." }
   }
 
+  serving_to(villager, village, position)
+}
+
+fn serving_to(villager: Int, village: Village, position: Position) -> Move {
   name = village.villager_names[villager]
   if position.villagers[villager].is_served {
     fail Misunderstood { message: "{name} has already been served." }

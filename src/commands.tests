@@ -13,7 +13,8 @@ fn read(line: Str, thimble: Cups = 0, jug: Cups = 0, is_dunstan_served: Bool = f
 
 test "a move can be spelled out or cut short, in either case" {
   expect read(each("fill jug", "f j", "  FILL  the Jug ")) == :make(:fill(1))
-  expect read(each("pour the jug into the thimble", "p j t")) == :make(:pour(1, 0))
+  expect read(each("pour the jug into the thimble", "pour jug to thimble", "p j t"))
+    == :make(:pour(1, 0))
   expect read("empty thim") == :make(:empty(0))
   expect read(each("serve jug to Edith", "s j e")) == :make(:serve(1, 1))
 }
@@ -21,7 +22,8 @@ test "a move can be spelled out or cut short, in either case" {
 test "a blank line looks around" { expect read(each("", "  ", "look")) == :look }
 
 test "one name is enough for a serving" {
-  expect read(each("serve jug", "serve dunstan"), thimble: 2, jug: 1) == :make(:serve(1, 0))
+  expect read(each("serve jug", "serve dunstan", "serve to dunstan"), thimble: 2, jug: 1)
+    == :make(:serve(1, 0))
 }
 
 test "either name finds its partner, for any vessel and villager in any village" {
