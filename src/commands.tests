@@ -146,3 +146,8 @@ test "in any word order, a move takes water from and to just where the line says
   misread = lines.first_where(is_misread)
   expect misread == none
 }
+
+test "into and pours can be cut short, like the other words" {
+  expect read("pour jug in thimble") == :make(:pour(1, 0))
+  expect read("undo 1 p") == :undo(1)
+}
