@@ -151,3 +151,28 @@ test "into and pours can be cut short, like the other words" {
   expect read("pour jug in thimble") == :make(:pour(1, 0))
   expect read("undo 1 p") == :undo(1)
 }
+
+// Every way to type the line with each word cut to one letter or more.
+fn shortenings(line: Str) -> List<Text> {
+  var lines: List<Text> = [""]
+  for word in line.words() {
+    lines = lines.flat_map(start => List.filled_by(word.size, at => "{start} {word[..at + 1]}"))
+  }
+
+  lines
+}
+
+// "hint" is left out, since "h" means help.
+test "cutting any of a line's words short doesn't change what it means" {
+  village = villages.all[each(0..villages.all.size)]
+  others: List<Text> = ["undo 2 pours", "restart", "look", "next", "villages 3", "help", "quit"]
+  for line in village.start.candidate_moves().map(move => spelling(move, village)) + others {
+    meaning = parse(line, village, village.start)
+    misread = shortenings(line).first_where(short => {
+      command = parse(short, village, village.start) catch _ { return true }
+      command != meaning
+    })
+
+    expect misread == none
+  }
+}
