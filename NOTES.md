@@ -25,8 +25,9 @@
 11. Every line gets an answer. No search goes on forever.
 
 ## Other rules
-- "into" and "to" can be left out. They may only stand before a pour's second vessel or before a
-  villager, and a line that has one anywhere else is refused. "the" is ignored wherever it stands.
+- "into" or "to" may stand between a move's two names, where it can be cut short or left out. "serve
+  to Dunstan" works too, but "serve t Dunstan" names the thimble. A move that has either word
+  anywhere else is refused. "the" is ignored wherever it stands, if it's spelled in full.
 - The spring is a source like any other. If it runs dry during a fill, the vessel keeps what it got.
 - A vessel grows after the pour has stopped, so that pour doesn't run on into the new room. Topping
   it up afterward is another brimming.

@@ -46,15 +46,15 @@ pub fn parse(line: Str, village: Village, position: Position) -> Command {
 
   match (verb, words[1..]) {
     (:fill, [name]) => :make(:fill(vessel_named(name, village)))
-    (:pour, [source, receiver] | [source, "into" | "to", receiver]) =>
+    (:pour, names) if both_ends(names) is some((source, receiver)) =>
       :make(:pour(vessel_named(source, village), vessel_named(receiver, village)))
     (:empty, [name]) => :make(:empty(vessel_named(name, village)))
     (:serve, [name]) => :make(serving_by_one_name(name, village, position))
     (:serve, ["to", name]) => :make(serving_to(villager_named(name, village), village, position))
-    (:serve, [vessel, villager] | [vessel, "into" | "to", villager]) =>
+    (:serve, names) if both_ends(names) is some((vessel, villager)) =>
       :make(:serve(vessel_named(vessel, village), villager_named(villager, village)))
     (:undo, []) => :undo(1)
-    (:undo, [word] | [word, "pour" | "pours"]) if count_in(word) is some(pours) => :undo(pours)
+    (:undo, amount) if pours_in(amount) is some(pours) => :undo(pours)
     (:restart, []) => :restart
     (:hint, []) => :hint
     (:look, []) => :look
@@ -67,7 +67,23 @@ pub fn parse(line: Str, village: Village, position: Position) -> Command {
   }
 }
 
-fn count_in(word: Str) -> Count? { Count.of(try word.to_int()) }
+// The two names in "jug into thimble", "jug to Edith" or just "jug thimble".
+fn both_ends(words: [Text]) -> (Text, Text)? {
+  match words {
+    [from, to] => (from, to)
+    [from, link, to] if "into".starts_with(link) or "to".starts_with(link) => (from, to)
+    else => none
+  }
+}
+
+// The number in "2 pours", or just "2".
+fn pours_in(words: [Text]) -> Count? {
+  if words.size == 1 or (words is [_, unit] and "pours".starts_with(unit)) {
+    Count.of(try words[0].to_int())
+  } else {
+    none
+  }
+}
 
 fn find_name(word: Str, names: [Text]) -> Int? {
   names.find_where(name => name.lower_ascii().starts_with(word))
