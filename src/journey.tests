@@ -154,6 +154,12 @@ test "a vessel that can never brim again is warned of once, and marked from then
   expect later.contains("can't brim again") and not later.contains("never brim")
 }
 
+test "a vessel that has just been emptied isn't said to hold water" {
+  said = reply(11, "f t, f t, e t")
+  expect said.contains("never brim again") and said.contains("thimble  0 of 12")
+  expect not said.contains("still holds water")
+}
+
 test "a second enchanted vessel's growth is announced too" {
   expect reply(6, "f t, p t w, f w").starts_with("""
     You draw 2 cups into the walnut.
