@@ -179,3 +179,37 @@ test "a wandering game is told as the account tells it" (number: villages.Number
     }
   }
 }
+
+// Checks each "the jug holds 4" or "it still holds water" against the vessel that was named last.
+fn expect_true_contents(reply: Str, village: Village, position: Position) {
+  words = reply.words().map(word => word.trim_chars(ascii_set(".,")))
+  var named: Int? = none
+  for at, word in words {
+    named = village.vessel_names.find_where(name => name == word) else named
+    if word == "holds" and named is some(vessel) {
+      water = position.vessels[vessel].water
+      expect words[at + 1] == "{water}" or (words[at + 1] == "water" and water > 0)
+    }
+  }
+}
+
+type Attempt = Int where 0 <= it <= 26
+type Attempts = List<Attempt> where it.size <= 24
+
+// The account has its own copy of each sentence, so it would agree with one that's false.
+test "a vessel holds whatever a reply says that it holds" (
+  number: villages.Number,
+  attempts: Attempts,
+) {
+  set_time_limit(120s)
+  village = villages.numbered(number)
+  moves = village.start.candidate_moves()
+
+  // The thimble then bails out the spring, so that every game meets warnings as well as refusals.
+  bailing = List.filled_by(12, at => if at % 2 == 0 { Move.fill(0) } else { Move.empty(0) })
+  var journey = Journey(number), position = copy village.start
+  for move in attempts.map(attempt => moves[attempt % moves.size]) + bailing {
+    position = position.after(move) else position
+    expect_true_contents(journey.respond(spelling(move, village)), village, position)
+  }
+}
