@@ -146,7 +146,7 @@ test "a vessel that can never brim again is warned of once, and marked from then
   outgrown = "f t, f t, f t, f t, f t"
   expect reply(2, outgrown).contains("""
     Warning: the thimble has outgrown its usefulness.
-    With 7 cups left it can never brim again, though it still holds water.
+    With 7 cups left it can never brim again, though it can still hold water.
     """)
   expect not reply(2, "f t, f t, f t, f t").contains("brim again")
 
@@ -180,7 +180,7 @@ test "a second enchanted vessel gets both kinds of warning" {
     """)
   expect reply(6, "f w, f w, f w, f w, f w, f w").contains("""
     Warning: the walnut has outgrown its usefulness.
-    With 15 cups left it can never brim again, though it still holds water.
+    With 15 cups left it can never brim again, though it can still hold water.
       thimble  0 of 2    [..]                grows by 1
       walnut   14 of 16  [~~~~~~~~~~~~~~..]  can't brim again
     """)
@@ -189,9 +189,9 @@ test "a second enchanted vessel gets both kinds of warning" {
 test "one spill can leave two vessels too big to brim, and each is warned of" {
   expect reply(6, "f t, f t, p t w, f w, f w, f w, f w, f w, e w").contains("""
     Warning: the thimble has outgrown its usefulness.
-    With 3 cups left it can never brim again, though it still holds water.
+    With 3 cups left it can never brim again, though it can still hold water.
     Warning: the walnut has outgrown its usefulness.
-    With 3 cups left it can never brim again, though it still holds water.
+    With 3 cups left it can never brim again, though it can still hold water.
     """)
 }
 

@@ -143,7 +143,7 @@ fn warning_text(village: Village, position: Position, vessel: Int, due: Warning)
   reason = match due {
     :should_be_smaller(size) =>
       "If only it could shrink back to {cups(size)}, you could still serve everyone."
-    :too_big_to_brim => "With {cups(position.water_left())} left it can never brim again, though it still holds water."
+    :too_big_to_brim => "With {cups(position.water_left())} left it can never brim again, though it can still hold water."
   }
 
   "Warning: the {village.vessel_names[vessel]} has outgrown its usefulness.\n{reason}"

@@ -72,7 +72,10 @@ fn Account.warnings(self, before: Position) -> List<Text> {
       lines += [heading, "{wish}, you could still serve everyone."]
     } else if cannot_brim(@now(), at) and not cannot_brim(before, at) {
       left = counted(all_cups(@now()), "cup")
-      lines += [heading, "With {left} left it can never brim again, though it still holds water."]
+      lines += [
+        heading,
+        "With {left} left it can never brim again, though it can still hold water.",
+      ]
     }
   }
 
@@ -180,7 +183,7 @@ test "a wandering game is told as the account tells it" (number: villages.Number
   }
 }
 
-// Checks each "the jug holds 4" or "it still holds water" against the vessel that was named last.
+// Checks each "the jug holds 4" or "it holds water" against the vessel that was named last.
 fn expect_true_contents(reply: Str, village: Village, position: Position) {
   words = reply.words().map(word => word.trim_chars(ascii_set(".,")))
   var named: Int? = none
@@ -206,7 +209,8 @@ test "a vessel holds whatever a reply says that it holds" (
   moves = village.start.candidate_moves()
 
   // The thimble then bails out the spring, so that every game meets warnings as well as refusals.
-  bailing = List.filled_by(12, at => if at % 2 == 0 { Move.fill(0) } else { Move.empty(0) })
+  round: List<Move> = [:fill(0), :serve(0, 0), :empty(0)]
+  bailing = List.filled_by(18, at => round[at % round.size])
   var journey = Journey(number), position = copy village.start
   for move in attempts.map(attempt => moves[attempt % moves.size]) + bailing {
     position = position.after(move) else position
