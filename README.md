@@ -51,14 +51,15 @@ For any line that's typed, at any point in a sitting:
 - A score changes only on a win, and only for that village. It's the fewest pours in which the
   player has won there, so it's never below par.
 - The reply to a move has each warning that the move earned.
+- A line that changes the game is answered with the square as it stands afterward, and with the
+  notice that it's hopeless if it is.
 - Working out the reply never goes on forever.
 
 ## What's only tested
 - Reading a line as a command, and the loop that reads lines and prints replies.
-- Putting the answers into words and pictures, including the names and numbers in a warning, the
-  announcement of growth, and showing "Hopeless" whenever it applies. The replies to moves are
-  compared with a plain account of the game, on and just off each village's best route, and in
-  random games.
+- Putting the answers into words and pictures, including the names and numbers in a warning or the
+  "Hopeless" notice, and the announcement of growth. The replies to moves are compared with a plain
+  account of the game, on and just off each village's best route, and in random games.
 - That each village can be won, needs its enchantment, and starts with no vessel outgrown.
 - That replies are quick. In the twelve villages, a search for par or a hint meets at most 20,000
   positions, and one for a warning at most 150,000.

@@ -61,6 +61,10 @@ pub fn Journey.respond(edit self, line: Str) -> Text {
     every warning in screen.warnings(@village(), @game) { result.contains(warning) }
   }
 
+  // When the game changes, the reply has the square as it stands afterward. An earlier square could
+  // say "Hopeless" of a game that isn't.
+  claim if @game != was.game { @is_shown_in(result) }
+
   command = commands.parse(line, @village(), @game.position()) catch e { return e.message }
   match command {
     :make(move) => @make(move)
@@ -77,6 +81,10 @@ pub fn Journey.respond(edit self, line: Str) -> Text {
       "Goodbye."
     }
   }
+}
+
+spec fn Journey.is_shown_in(self, reply: Str) -> Bool {
+  reply.contains(screen.square(@village(), @game))
 }
 
 // True if the command is refused, or only asks for something.
@@ -136,7 +144,7 @@ fn Journey.make(edit self, move: Move) -> Text {
   claim if was.is_unmoved_by(:make(move)) {
     identical(self, was)
   } else {
-    is_obeyed(was, :make(move), self)
+    is_obeyed(was, :make(move), self) and @is_shown_in(result)
   }
 
   claim if @game.pours() > was.game.pours() {
@@ -165,6 +173,7 @@ fn Journey.make(edit self, move: Move) -> Text {
 
 fn Journey.undo(edit self, pours: Int) -> Text {
   claim @game.pours() <= (old self).game.pours()
+  claim if @game != (old self).game { @is_shown_in(result) }
 
   if @game.pours() == 0 { return "You haven't poured anything yet." }
   if pours > @game.pours() { return "You've only made {screen.pours(@game.pours())}." }
@@ -193,7 +202,7 @@ spec fn Journey.steps_to(self, number: villages.Number) -> Int {
 }
 
 fn Journey.visit(edit self, number: villages.Number) -> Text {
-  claim @game.pours() == 0
+  claim @game.pours() == 0 and @is_shown_in(result)
 
   @game = Game(villages.numbered(number).start)
   @number = number

@@ -34,6 +34,8 @@ pub fn arrival(number: villages.Number, game: Game) -> Text {
 }
 
 pub fn square(village: Village, game: Game) -> Text {
+  claim if cannot_be_won(game.position()) { result.ends_with(hopeless(game)) }
+
   picture = picture_of_square(village, game)
   if game.is_hopeless() { "{picture}\n{hopeless(game)}" } else { picture }
 }
