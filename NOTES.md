@@ -7,6 +7,14 @@
   water that's left, so that it can never brim again. The player is also warned when the puzzle
   has just become hopeless, and could be won if the vessel went back to an earlier size (with any
   overflow returned to the spring).
+- **Should a vessel that's still needed be called outgrown?** Here it is, once it can't brim again.
+  In village 8, `f t` four times and then `p t j`, `s t`, `f t`, `p j t` earns the warning on the way
+  to par. The alternative is to say only that it has stopped growing while the puzzle can be won.
+- **Should a wish to shrink put water back in the spring?** Here it does, and the warning doesn't
+  say so. In village 9, `f t`, `f p`, `f t` blames the thimble's size, though the 2 cups put back
+  would save the game at its present size too. The alternative is to count the overflow as spilled.
+- **Should going to the village that I'm in start it afresh?** Here it does, with no undo, and so
+  does `next` in the last thirsty village. The alternative is to leave the game as it is.
 - **Do villagers queue?** Here they don't. They may be served in any order.
 
 ## Rules that must always hold

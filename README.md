@@ -32,7 +32,8 @@ For any puzzle, and not just for the twelve:
 - An enchanted vessel grows just when a move fills it to the brim. No move shrinks a vessel, or
   grows an ordinary one.
 - A villager is served at most once, and only with the exact amount.
-- A position is called hopeless only if no sequence of moves, however long, serves everyone.
+- The "Hopeless" notice is only ever made for a position from which no sequence of moves, however
+  long, serves everyone.
 - Par can be made and can't be beaten, and the route that hints come from is a shortest win.
 - The search ends, because there are only so many positions to reach. That limit is far too big to
   say that it's quick.
@@ -40,7 +41,8 @@ For any puzzle, and not just for the twelve:
   other enchanted vessel that has room can still be made to grow, up to a size of 2^48 cups.
 - A move earns a vessel a warning just when NOTES.md says that one is due, whichever vessel it is.
 - The size that a warning says would have won is one that the vessel had earlier in that game. The
-  puzzle could be won at that size, and at no later one that the vessel has had.
+  puzzle could be won at that size, with any water that no longer fitted put back in the spring, and
+  at no later size that the vessel has had. That doesn't show that growth was what lost the puzzle.
 
 For any line that's typed, at any point in a sitting:
 - A line that isn't understood, is refused or only asks for something leaves the game and the
@@ -60,6 +62,8 @@ For any line that's typed, at any point in a sitting:
 - Putting the answers into words and pictures, including the names and numbers in a warning or the
   "Hopeless" notice, and the announcement of growth. The replies to moves are compared with a plain
   account of the game, on and just off each village's best route, and in random games.
+- That a reply has nothing in it besides what's due, that `look`, `hint` and `villages` speak of the
+  game in hand, and that a refusal gives the right reason.
 - That each village can be won, needs its enchantment, and starts with no vessel outgrown.
 - That replies are quick. In the twelve villages, a search for par or a hint meets at most 20,000
   positions, and one for a warning at most 150,000.
