@@ -138,6 +138,64 @@ test "a vessel whose size has made the puzzle hopeless is warned of, once" {
   expect not reply(1, "f t, e t").contains("Warning")
 }
 
+test "a vessel isn't blamed if putting back the overflow would be enough" {
+  expect reply(9, "f t, f p, f t") == """
+    You draw 2 cups into the thimble. The spring runs dry.
+      thimble  5 of 7  [~~~~~..]    grows by 4
+      jug      0 of 6  [......]
+      pail     9 of 9  [~~~~~~~~~]
+      Spring: 0 cups. Pours: 3, par 13.
+      Cecily wants 1, Davy wants 4, Effie wants 7.
+    Hopeless: there's enough water, but no way at all to measure it out.
+    Undo 1 pour to have a chance again, or restart.
+    """
+}
+
+test "a wish to shrink says how much water it would put back, if any" {
+  expect reply(1, "f t, f t") == """
+    You draw 1 cup into the thimble.
+    The thimble brims, shivers, and grows from 2 to 3 cups!
+    Warning: the thimble has outgrown its usefulness.
+    If only it could shrink back to 1 cup, you could still serve everyone.
+    That would put 1 cup back in the spring.
+      thimble  2 of 3  [~~.]  grows by 1
+      Spring: 6 cups. Pours: 2, par 7.
+      Ada wants 2, Bram wants 1, Cora wants 4.
+    Hopeless: there's enough water, but no way at all to measure it out.
+    Undo 1 pour to have a chance again, or restart.
+    """
+  expect reply(2, "f t") == """
+    You draw 3 cups into the thimble.
+    The thimble brims, shivers, and grows from 3 to 4 cups!
+    Warning: the thimble has outgrown its usefulness.
+    If only it could shrink back to 3 cups, you could still serve everyone.
+      thimble  3 of 4  [~~~.]  grows by 1
+      jug      0 of 4  [....]
+      Spring: 4 cups. Pours: 1, par 6.
+      Dunstan wants 1, Edith wants 5.
+    Hopeless: there's enough water, but no way at all to measure it out.
+    Undo 1 pour to have a chance again, or restart.
+    """
+}
+
+// The shell would win at 7 cups too, but so would putting back those 3 cups.
+test "a size that doesn't count is passed over for a smaller one that does" {
+  expect reply(10, "f s, f s, f s") == """
+    You draw 3 cups into the shell.
+    The shell brims, shivers, and grows from 10 to 13 cups!
+    Warning: the shell has outgrown its usefulness.
+    If only it could shrink back to 4 cups, you could still serve everyone.
+    That would put 6 cups back in the spring.
+      thimble  0 of 2    [..]             grows by 2
+      shell    10 of 13  [~~~~~~~~~~...]  grows by 3
+      pail     0 of 10   [..........]
+      Spring: 6 cups. Pours: 3, par 13.
+      Finn wants 1, Greta wants 5, Hugh wants 7.
+    Hopeless: there's enough water, but no way at all to measure it out.
+    Undo 1 pour to have a chance again, or restart.
+    """
+}
+
 test "a shortage of water isn't blamed on growth" {
   expect not reply(2, "f t, e t").contains("If only")
 }
@@ -176,7 +234,7 @@ test "a second enchanted vessel's growth is announced too" {
 test "a second enchanted vessel gets both kinds of warning" {
   expect reply(10, "f s, f s, f s").contains("""
     Warning: the shell has outgrown its usefulness.
-    If only it could shrink back to 7 cups, you could still serve everyone.
+    If only it could shrink back to 4 cups, you could still serve everyone.
     """)
   expect reply(6, "f w, f w, f w, f w, f w, f w").contains("""
     Warning: the walnut has outgrown its usefulness.

@@ -5,7 +5,7 @@ import ./solver { played, shortest_win }
 
 part proofs/outgrowing
 
-pub type Warning = should_be_smaller(size: Cups) | too_big_to_brim
+pub type Warning = should_be_smaller(size: Cups, overflow: Cups) | too_big_to_brim
 
 // Returns the warning that the game's last move has earned the vessel, if any.
 pub fn warning(game: Game, vessel: Int) -> Warning? {
@@ -19,15 +19,25 @@ pub fn warning(game: Game, vessel: Int) -> Warning? {
     has_just_become_too_big(game, vessel) and not is_to_blame(game, vessel)
   }
 
-  claim if result is some(:should_be_smaller(size)) {
+  claim if result is some(:should_be_smaller(size, _)) {
     has_just_become_hopeless(game)
       and was_useful_at(game, vessel, size)
       and every larger: Cups { larger <= size or not was_useful_at(game, vessel, larger) }
   }
 
+  // The wish owns up to all the water that it puts back, and that water alone wouldn't win.
+  claim if result is some(:should_be_smaller(size, overflow)) {
+    wished = shrunk(game.position(), vessel, size)
+    unshrunk = drained(game.position(), vessel, size)
+    wished.spring == game.position().spring + overflow
+      and unshrunk.spring == wished.spring
+      and not cannot_be_won(wished)
+      and cannot_be_won(unshrunk)
+  }
+
   if game.position().is_won() { return none }
   if game.pours_to_undo() == 1 and last_useful_size(game, vessel) is some(size) {
-    return :should_be_smaller(size)
+    return :should_be_smaller(size, overflow_at(game.position().vessels[vessel], size))
   }
 
   before = game.position_after(game.pours() - 1)
@@ -105,6 +115,28 @@ spec fn can_grow(position: Position, vessel: Int) -> Bool {
   }
 }
 
+// The water in the vessel that wouldn't fit at that size.
+fn overflow_at(vessel: Vessel, size: Cups) -> Cups { max(vessel.water - size, 0) }
+
+// The position as it would be if that size's overflow went back to the spring, and the vessel
+// stayed as big as it is.
+fn drained(position: Position, vessel: Int, size: Cups) -> Position {
+  require 0 <= vessel < position.vessels.size
+  claim result.usable_water() == position.usable_water() and result.villagers == position.villagers
+  claim result.vessels.size == position.vessels.size and every at, was in position.vessels {
+    now = result.vessels[at]
+    now.capacity == was.capacity
+      and now.growth == was.growth
+      and now.water == (if at == vessel { min(was.water, size) } else { was.water })
+  }
+
+  var lower = position
+  overflow = overflow_at(position.vessels[vessel], size)
+  lower.spring += overflow
+  lower.vessels[vessel].water -= overflow
+  lower
+}
+
 // The position as it would be if the vessel could shrink to that size. Any water that no longer
 // fitted would go back to the spring.
 fn shrunk(position: Position, vessel: Int, size: Cups) -> Position {
@@ -117,11 +149,8 @@ fn shrunk(position: Position, vessel: Int, size: Cups) -> Position {
       and now.water == min(was.water, now.capacity)
   }
 
-  var smaller = position
-  was = position.vessels[vessel]
-  water = min(was.water, size)
-  smaller.spring += was.water - water
-  smaller.vessels[vessel] = Vessel { ..was, capacity: size, water }
+  var smaller = drained(position, vessel, size)
+  smaller.vessels[vessel].capacity = size
   smaller
 }
 
@@ -133,16 +162,17 @@ spec fn had_size(game: Game, vessel: Int, size: Int, pours: Int) -> Bool {
 }
 
 // True if the vessel has grown out of that size in this game, and the puzzle could be won from here
-// if it could shrink back.
+// if it could shrink back, but not by putting back the overflow alone.
 spec fn was_useful_at(game: Game, vessel: Int, size: Cups) -> Bool {
   0 <= vessel < game.position().vessels.size
     and size < game.position().vessels[vessel].capacity
     and had_size(game, vessel, size, game.pours())
     and not cannot_be_won(shrunk(game.position(), vessel, size))
+    and cannot_be_won(drained(game.position(), vessel, size))
 }
 
 // Returns the latest of the vessel's earlier sizes at which the puzzle could be won from here, if
-// it could shrink back.
+// it could shrink back. A size is passed over if putting back its overflow would be enough.
 fn last_useful_size(game: Game, vessel: Int) -> Cups? {
   require 0 <= vessel < game.position().vessels.size
   claim if result is some(size) { was_useful_at(game, vessel, size) }
@@ -158,7 +188,8 @@ fn last_useful_size(game: Game, vessel: Int) -> Cups? {
 
     proof sizes_are_a_growth_apart(first, size)
     size -= first.growth
-    if shortest_win(shrunk(game.position(), vessel, size)) is not none { return size }
+    if shortest_win(shrunk(game.position(), vessel, size)) is none { continue }
+    if shortest_win(drained(game.position(), vessel, size)) is none { return size }
   }
 
   none

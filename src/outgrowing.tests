@@ -35,16 +35,25 @@ fn useful_size_after(fills: Int, wants: [Cups], growth: Cups = 1, spring: Cups =
 }
 
 test "the last useful size is the latest earlier one that would win" {
-  expect useful_size_after(3, [2]) == 2
+  // Both 2 cups and 1 would do here.
+  expect useful_size_after(4, [2, 2], spring: 5) == 2
   expect useful_size_after(3, [1, 2]) == 1
 }
 
+test "a size isn't useful if its overflow alone would win" {
+  // Each would win at the size that's wanted, but only because that leaves the right amount in it.
+  expect useful_size_after(3, [2]) == 1
+  expect useful_size_after(3, [4], growth: 3, spring: 7) == 1
+}
+
 test "a size that the vessel skipped isn't offered, even if it would win" {
-  // This thimble has been 1, 4 and 7 cups. It's now 10, and holds all 7 cups of the water.
-  expect useful_size_after(3, [4], growth: 3, spring: 7) == 4
+  // This thimble has been 1, 4 and 7 cups. It's now 10, and holds 7.
+  expect useful_size_after(3, [4, 4], growth: 3, spring: 9) == 4
 
   // At 5 or 6 cups it could be served at once, but it never had those sizes.
-  expect useful_size_after(3, [each(5, 6)], growth: 3, spring: 7) == 1
+  expect useful_size_after(3, [5], growth: 3, spring: 7) == 1
+  expect useful_size_after(3, [6], growth: 3, spring: 7) is none
+  expect useful_size_after(3, [5, 5], growth: 3, spring: 11) is none
 }
 
 test "there's none if it hasn't grown, or if no size would help" {
@@ -71,4 +80,32 @@ test "even if vessels could shrink, no village has more than 150,000 positions t
 
     expect seen.size <= 150_000
   }
+}
+
+// Every position that a search from any of these could meet.
+fn searched_from(starts: [Position]) -> Set<Position> {
+  var seen = Set.of(starts), unexplored = seen.keys()
+  while unexplored.pop() is some(position) {
+    for next in position.candidate_moves().filter_map(move => position.after(move)) {
+      if next.water_left() >= next.water_wanted() and seen.add(next) { unexplored.push(next) }
+    }
+  }
+
+  seen
+}
+
+test "even with an overflow put back, no village has more than 150,000 positions to search" {
+  set_time_limit(120s)
+  start = villages.all[each(0..villages.count)].start
+  var starts = List<Position>()
+  for position in searched_from([start]) {
+    for at, vessel in position.vessels {
+      if not vessel.is_enchanted() { continue }
+      for size in start.vessels[at].capacity..vessel.capacity by vessel.growth {
+        starts.push(drained(position, at, size))
+      }
+    }
+  }
+
+  expect searched_from(starts).size <= 150_000
 }

@@ -143,8 +143,14 @@ pub fn warnings(village: Village, game: Game) -> List<Text> {
 
 fn warning_text(village: Village, position: Position, vessel: Int, due: Warning) -> Text {
   reason = match due {
-    :should_be_smaller(size) =>
-      "If only it could shrink back to {cups(size)}, you could still serve everyone."
+    :should_be_smaller(size, overflow) => {
+      wish = "If only it could shrink back to {cups(size)}, you could still serve everyone."
+      if overflow == 0 {
+        wish
+      } else {
+        "{wish}\nThat would put {cups(overflow)} back in the spring."
+      }
+    }
     :too_big_to_brim => "With {cups(position.water_left())} left it can never brim again, though it can still hold water."
   }
 

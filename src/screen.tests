@@ -70,6 +70,10 @@ fn Account.warnings(self, before: Position) -> List<Text> {
     if is_lost and @saving_size(at) is some(size) {
       wish = "If only it could shrink back to {counted(size, "cup")}"
       lines += [heading, "{wish}, you could still serve everyone."]
+      overflow = @now().vessels[at].water - size
+      if overflow > 0 {
+        lines.push("That would put {counted(overflow, "cup")} back in the spring.")
+      }
     } else if cannot_brim(@now(), at) and not cannot_brim(before, at) {
       left = counted(all_cups(@now()), "cup")
       lines += [
@@ -92,7 +96,9 @@ fn Account.saving_size(self, at: Int) -> Int? {
     overflow = max(vessel.water - size, 0)
     wished.vessels[at] = Vessel { ..vessel, capacity: size, water: vessel.water - overflow }
     wished.spring += overflow
-    size < vessel.capacity and can_win(wished)
+    var unshrunk = copy wished
+    unshrunk.vessels[at].capacity = vessel.capacity
+    size < vessel.capacity and can_win(wished) and not can_win(unshrunk)
   })
 }
 
