@@ -90,11 +90,12 @@ test "a hint is the next move of a shortest win" {
   expect reply(1, "{first_win}, hint") == screen.already_won
 }
 
-// Returns the reply to the last move.
+// Returns the reply to the last move. Good play must never earn a warning.
 fn follow_hints(edit journey: Journey) -> Text {
   var last = ""
   while journey.respond("hint").strip_prefix("Try: ") is some(advice) {
     last = journey.respond(advice.cut('.').0)
+    expect not last.contains("Warning") and not last.contains("outgrown")
   }
 
   last
@@ -212,6 +213,43 @@ test "a vessel that can never brim again is warned of once, and marked from then
   expect later.contains("can't brim again") and not later.contains("never brim")
 }
 
+test "a vessel that can't brim again has only stopped growing, while there's a way to win" {
+  expect reply(8, "f t, f t, f t, f t, p t j, s t Agnes, f t, p j t") == """
+    You pour 2 cups from the jug into the thimble.
+    The thimble brims, shivers, and grows from 13 to 16 cups!
+    The thimble has stopped growing.
+    With 15 cups left it can never brim again, though it can still hold water.
+      thimble  13 of 16  [~~~~~~~~~~~~~...]  can't brim again
+      jug      2 of 4    [~~..]
+      Spring: 0 cups. Pours: 8, par 11.
+      Isaac wants 2, Barnaby wants 9.
+    """
+  expect reply(2, "f j, p j t, f t, f t, s t Edith") == """
+    Edith takes exactly 5 cups, and thanks you.
+    The thimble has stopped growing.
+    With 2 cups left it can never brim again, though it can still hold water.
+      thimble  0 of 6  [......]  can't brim again
+      jug      1 of 4  [~...]
+      Spring: 1 cup. Pours: 5, par 6.
+      Dunstan wants 1.
+    """
+}
+
+test "a vessel that can't brim again is outgrown, if the same move loses the game" {
+  expect reply(11, "f t, f t, e t") == """
+    You tip 8 cups from the thimble onto the cobbles.
+    Warning: the thimble has outgrown its usefulness.
+    With 11 cups left it can never brim again, though it can still hold water.
+      thimble  0 of 12  [............]  can't brim again
+      jug      0 of 7   [.......]
+      pail     0 of 8   [........]
+      Spring: 11 cups. Pours: 3, par 14.
+      Ida wants 2, Alfred wants 5, Bridget wants 10.
+    Hopeless: the villagers still want 17 cups, and you have 11 in all.
+    Undo 1 pour to have a chance again, or restart.
+    """
+}
+
 test "a vessel that has just been emptied isn't said to hold water" {
   said = reply(11, "f t, f t, e t")
   expect said.contains("never brim again") and said.contains("thimble  0 of 12")
@@ -231,13 +269,19 @@ test "a second enchanted vessel's growth is announced too" {
     """)
 }
 
-test "a second enchanted vessel gets both kinds of warning" {
+test "a second enchanted vessel gets each kind of notice" {
   expect reply(10, "f s, f s, f s").contains("""
     Warning: the shell has outgrown its usefulness.
     If only it could shrink back to 4 cups, you could still serve everyone.
     """)
-  expect reply(6, "f w, f w, f w, f w, f w, f w").contains("""
+  expect reply(6, "f w, f w, f w, f w, e w").contains("""
     Warning: the walnut has outgrown its usefulness.
+    With 5 cups left it can never brim again, though it can still hold water.
+      thimble  0 of 2   [..]            grows by 1
+      walnut   0 of 12  [............]  can't brim again
+    """)
+  expect reply(6, "f w, f w, f w, f w, f w, f w").contains("""
+    The walnut has stopped growing.
     With 15 cups left it can never brim again, though it can still hold water.
       thimble  0 of 2    [..]                grows by 1
       walnut   14 of 16  [~~~~~~~~~~~~~~..]  can't brim again

@@ -1,11 +1,14 @@
-// The two ways in which a vessel can outgrow its usefulness.
+// When a vessel has outgrown its usefulness, and when it has only stopped growing.
 import ./game { Game, cannot_be_won, follows }
 import ./position { Cups, Move, Position, Vessel }
 import ./solver { played, shortest_win }
 
 part proofs/outgrowing
 
-pub type Warning = should_be_smaller(size: Cups, overflow: Cups) | too_big_to_brim
+pub type Warning =
+  | should_be_smaller(size: Cups, overflow: Cups)
+  | too_big_to_brim  // It can never brim again, and the position is hopeless.
+  | stopped_growing  // It can never brim again, but the puzzle can still be won.
 
 // Returns the warning that the game's last move has earned the vessel, if any.
 pub fn warning(game: Game, vessel: Int) -> Warning? {
@@ -14,8 +17,14 @@ pub fn warning(game: Game, vessel: Int) -> Warning? {
   // A warning is given just when one is due.
   claim (result is not none) == is_warning_due(game, vessel)
 
+  // While there's a way to win, a vessel has only stopped growing. Once there's none, it's
+  // outgrown.
+  claim if result is some(due) {
+    (due is :stopped_growing) == not cannot_be_won(game.position())
+  }
+
   // What it says is true, and a size that would have saved the game is always told.
-  claim if result is some(:too_big_to_brim) {
+  claim if result is some(:too_big_to_brim | :stopped_growing) {
     has_just_become_too_big(game, vessel) and not is_to_blame(game, vessel)
   }
 
@@ -42,7 +51,7 @@ pub fn warning(game: Game, vessel: Int) -> Warning? {
 
   before = game.position_after(game.pours() - 1)
   if is_outgrown(game.position(), vessel) and not is_outgrown(before, vessel) {
-    :too_big_to_brim
+    if game.is_hopeless() { :too_big_to_brim } else { :stopped_growing }
   } else {
     none
   }

@@ -117,7 +117,7 @@ pub fn narration(village: Village, move: Move, before: Position, after: Position
   text
 }
 
-// Warns of each vessel that outgrew its usefulness in the move that was just made.
+// Tells of each vessel that outgrew its usefulness, or stopped growing, in the last move.
 pub fn warnings(village: Village, game: Game) -> List<Text> {
   require game.pours() > 0
   claim every at in 0..game.position().vessels.size {
@@ -142,6 +142,15 @@ pub fn warnings(village: Village, game: Game) -> List<Text> {
 }
 
 fn warning_text(village: Village, position: Position, vessel: Int, due: Warning) -> Text {
+  proved require due is :stopped_growing or cannot_be_won(position)
+
+  name = village.vessel_names[vessel]
+  heading = if due is :stopped_growing {
+    "The {name} has stopped growing."
+  } else {
+    outgrown(name, position)
+  }
+
   reason = match due {
     :should_be_smaller(size, overflow) => {
       wish = "If only it could shrink back to {cups(size)}, you could still serve everyone."
@@ -151,10 +160,18 @@ fn warning_text(village: Village, position: Position, vessel: Int, due: Warning)
         "{wish}\nThat would put {cups(overflow)} back in the spring."
       }
     }
-    :too_big_to_brim => "With {cups(position.water_left())} left it can never brim again, though it can still hold water."
+    :too_big_to_brim | :stopped_growing => "With {cups(position.water_left())} left it can never brim again, though it can still hold water."
   }
 
-  "Warning: the {village.vessel_names[vessel]} has outgrown its usefulness.\n{reason}"
+  "{heading}\n{reason}"
+}
+
+// The player is only ever told this by this function, and its caller has to prove that there's no
+// way to win.
+fn outgrown(name: Str, position: Position) -> Text {
+  proved require cannot_be_won(position)
+
+  "Warning: the {name} has outgrown its usefulness."
 }
 
 pub fn refusal(village: Village, position: Position, reason: Refusal) -> Text {

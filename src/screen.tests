@@ -77,7 +77,7 @@ fn Account.warnings(self, before: Position) -> List<Text> {
     } else if cannot_brim(@now(), at) and not cannot_brim(before, at) {
       left = counted(all_cups(@now()), "cup")
       lines += [
-        heading,
+        if can_win(@now()) { "The {name} has stopped growing." } else { heading },
         "With {left} left it can never brim again, though it can still hold water.",
       ]
     }
