@@ -56,6 +56,11 @@ pub fn Journey.respond(edit self, line: Str) -> Text {
     if was.is_unmoved_by(command) { identical(self, was) } else { is_obeyed(was, command, self) }
   }
 
+  // Asking to travel never changes the game unless it leads to another village.
+  claim if commands.parse(line, was.village(), was.game.position()) returns command {
+    if command is :next | :visit(_) and @number == was.number { identical(self, was) }
+  }
+
   // Each warning that a move has earned is in the reply.
   claim if @game.pours() > was.game.pours() {
     every warning in screen.warnings(@village(), @game) { result.contains(warning) }
@@ -72,8 +77,9 @@ pub fn Journey.respond(edit self, line: Str) -> Text {
     :restart => @undo(@game.pours())
     :hint => screen.hint(@village(), @game)
     :look => screen.square(@village(), @game)
-    :next => @visit(@next_village())
+    :next => @walk_on()
     :list_villages => screen.village_list(@number, @scores)
+    :visit(number) if number == @number => screen.already_here(@village(), @game)
     :visit(number) => @visit(number)
     :help => screen.help()
     :quit => {
@@ -87,15 +93,22 @@ spec fn Journey.is_shown_in(self, reply: Str) -> Bool {
   reply.contains(screen.square(@village(), @game))
 }
 
-// True if the command is refused, or only asks for something.
+// True if the command is refused, only asks for something, or has nowhere else to go.
 spec fn Journey.is_unmoved_by(self, command: Command) -> Bool {
   match command {
     :make(move) => @game.position().is_won() or @game.position().refusal(move) is not none
     :undo(pours) => pours > @game.pours()
     :restart => @game.pours() == 0
     :hint | :look | :list_villages | :help => true
-    :next | :visit(_) | :quit => false
+    :next => @is_in_last_thirsty_village()
+    :visit(number) => number == @number
+    :quit => false
   }
+}
+
+spec fn Journey.is_in_last_thirsty_village(self) -> Bool {
+  not @scores.has(@number)
+    and every other: villages.Number { other == @number or @scores.has(other) }
 }
 
 // What any other command does, and what it leaves alone.
@@ -181,6 +194,13 @@ fn Journey.undo(edit self, pours: Int) -> Text {
   "You take back {screen.pours(pours)}.\n{screen.square(@village(), @game)}"
 }
 
+fn Journey.walk_on(edit self) -> Text {
+  claim @is_shown_in(result)
+
+  next = @next_village()
+  if next == @number { screen.last_thirsty(@village(), @game) } else { @visit(next) }
+}
+
 // The road is a ring, and passes by any village that's been served, unless they all have.
 fn Journey.next_village(self) -> villages.Number {
   claim every other: villages.Number {
@@ -190,6 +210,7 @@ fn Journey.next_village(self) -> villages.Number {
   }
 
   claim if every other: villages.Number { @scores.has(other) } { @steps_to(result) == 1 }
+  claim (result == @number) == @is_in_last_thirsty_village()
 
   ahead = List.filled_by(villages.count, steps => (@number + steps) % villages.count + 1)
   prove every other: villages.Number { ahead[@steps_to(other) - 1] == other }
@@ -202,6 +223,7 @@ spec fn Journey.steps_to(self, number: villages.Number) -> Int {
 }
 
 fn Journey.visit(edit self, number: villages.Number) -> Text {
+  proved require number != @number
   claim @game.pours() == 0 and @is_shown_in(result)
 
   @game = Game(villages.numbered(number).start)

@@ -316,6 +316,85 @@ test "any village can be visited, and starts afresh" {
   expect reply(2, "village {each("0", "13", "two")}") == "The villages are numbered from 1 to 12."
 }
 
+test "a lost game can still be undone after asking for the village that it's in" {
+  expect reply(2, "f t, village 2") == """
+    You're already in Nether Puddle.
+      thimble  3 of 4  [~~~.]  grows by 1
+      jug      0 of 4  [....]
+      Spring: 4 cups. Pours: 1, par 6.
+      Dunstan wants 1, Edith wants 5.
+    Hopeless: there's enough water, but no way at all to measure it out.
+    Undo 1 pour to have a chance again, or restart.
+    """
+  expect reply(2, "f t, village 2, undo") == "You take back 1 pour.\n{reply(2, "look")}"
+}
+
+const second_win = "f j, p j t, f t, f t, s t Edith, s j Dunstan"
+
+test "a won game stays won after asking for the village that it's in, until a restart" {
+  expect reply(2, "{second_win}, v 2") == """
+    You're already in Nether Puddle.
+      thimble  0 of 6  [......]  grows by 1
+      jug      0 of 4  [....]
+      Spring: 1 cup. Pours: 6, par 6.
+      Everyone is served.
+    """
+  expect reply(2, "{second_win}, v 2, restart") == "You take back 6 pours.\n{reply(2, "look")}"
+}
+
+// The line has to get that answer, with the square under it, and change nothing.
+fn expect_to_stay(journey: Journey, line: Str, answer: Str) {
+  var asked = copy journey
+  said = asked.respond(line)
+  expect asked == journey
+  expect said == "{answer}\n{asked.respond("look")}"
+}
+
+test "asking for this village changes nothing, whether it's untouched, under way, lost or won" {
+  var journey = Journey(2)
+  for line in each("look", "f j", "f t", second_win).split(',') { _ = journey.respond(line) }
+  expect_to_stay(journey, "village 2", "You're already in Nether Puddle.")
+}
+
+// Wins in every village but those, and then stands in the first of them.
+fn journey_with_thirsty(thirsty: [villages.Number]) -> Journey {
+  var journey = Journey(1)
+  for number in 1..=villages.count {
+    if thirsty.has(number) { continue }
+    _ = journey.respond("village {number}")
+    _ = follow_hints(edit journey)
+  }
+
+  _ = journey.respond("village {thirsty[0]}")
+  journey
+}
+
+test "next changes nothing in the last thirsty village, whether it's untouched, under way or lost" {
+  set_time_limit(120s)
+  var journey = journey_with_thirsty([each(1, 12)])
+  for line in ["look", "f t", "e t", "f t", "e t", "f t", "e t"] {
+    _ = journey.respond(line)
+    expect_to_stay(journey, "next", "This is the last thirsty village.")
+  }
+
+  expect journey.game.is_hopeless()
+}
+
+test "next walks on while another village is thirsty, and once none is" {
+  set_time_limit(120s)
+  var journey = journey_with_thirsty([2, 1])
+  expect journey.respond("next").starts_with("== Little Dripping")
+
+  _ = follow_hints(edit journey)
+  expect journey.respond("next").starts_with("== Nether Puddle")
+  expect journey.respond("next").starts_with("This is the last thirsty village.\n")
+
+  // It's the score that counts, and a restart doesn't take that away.
+  _ = follow_hints(edit journey)
+  _ = journey.respond("restart")
+  expect journey.respond("next").starts_with("== Twice Brewed")
+}
+
 test "the list keeps each village's best score" {
   over_par = "f j, p j t, s j, f j, p j t, p j t, s t"
   at_par = "f j, p j t, s j, f t, f t, s t"

@@ -33,6 +33,14 @@ pub fn arrival(number: villages.Number, game: Game) -> Text {
   "== {village.name} (village {number} of {villages.count}) ==\n{village.tale}\n\n{square(village, game)}"
 }
 
+pub fn already_here(village: Village, game: Game) -> Text {
+  "You're already in {village.name}.\n{square(village, game)}"
+}
+
+pub fn last_thirsty(village: Village, game: Game) -> Text {
+  "This is the last thirsty village.\n{square(village, game)}"
+}
+
 pub fn square(village: Village, game: Game) -> Text {
   claim if cannot_be_won(game.position()) { result.ends_with(hopeless(game)) }
 
