@@ -2,8 +2,8 @@
 
 A pouring puzzle for the terminal. Serve each villager an exact amount from a limited spring, with a
 few ordinary jugs and a thimble that grows each time it's filled to the brim. There are twelve
-villages. The game gives a par for each, warns you when a vessel has outgrown its usefulness, and
-tells you as soon as a position is hopeless.
+villages. The game gives a par for each, says when a vessel has stopped growing, warns you when one
+has outgrown its usefulness, and tells you as soon as a position is hopeless.
 
     stet build
     tmp/main        # starts in the first village
@@ -39,34 +39,41 @@ For any puzzle, and not just for the twelve:
   say that it's quick.
 - A vessel that's found to be too big to brim again is never full again, whatever moves follow. Any
   other enchanted vessel that has room can still be made to grow, up to a size of 2^48 cups.
-- A move earns a vessel a warning just when NOTES.md says that one is due, whichever vessel it is.
+- A move earns a vessel a notice just when NOTES.md says that one is due, whichever vessel it is.
+- The warning that a vessel has outgrown its usefulness is only ever made for a position that can't
+  be won. A vessel is only found to have stopped growing in one that can.
 - The size that a warning says would have won is one that the vessel had earlier in that game. The
-  puzzle could be won at that size, with any water that no longer fitted put back in the spring, and
-  at no later size that the vessel has had. That doesn't show that growth was what lost the puzzle.
+  puzzle could be won at that size with its overflow put back in the spring, and couldn't be won by
+  putting back that overflow alone. It's the largest such size, and the overflow that goes with it
+  is just what the spring would gain.
 
 For any line that's typed, at any point in a sitting:
 - A line that isn't understood, is refused or only asks for something leaves the game and the
   scores as they were.
 - An allowed move is made and counts as one pour. Undo and restart give back the very positions
-  that came before. A village starts afresh on each arrival, and `next` goes to the nearest one
-  ahead that's still thirsty.
+  that came before. A village starts afresh on each arrival from another, and `next` goes to the
+  nearest one ahead that's still thirsty.
+- Asking to travel leaves the position, the pours that can be undone and the scores as they were,
+  unless it leads to another village. It stays put just for `village N` in village N, and for `next`
+  in the last thirsty village.
 - A score changes only on a win, and only for that village. It's the fewest pours in which the
   player has won there, so it's never below par.
-- The reply to a move has each warning that the move earned.
+- The reply to a move has each notice that the move earned.
 - A line that changes the game is answered with the square as it stands afterward, and with the
   notice that it's hopeless if it is.
 - Working out the reply never goes on forever.
 
 ## What's only tested
 - Reading a line as a command, and the loop that reads lines and prints replies.
-- Putting the answers into words and pictures, including the names and numbers in a warning or the
-  "Hopeless" notice, and the announcement of growth. The replies to moves are compared with a plain
-  account of the game, on and just off each village's best route, and in random games.
+- Putting the answers into words and pictures, including the names and numbers in a vessel's notice
+  or the "Hopeless" one, the order of the notices, the announcement of growth, and the answer when
+  travel goes nowhere. The replies to moves are compared with a plain account of the game, on and
+  just off each village's best route, and in random games.
 - That a reply has nothing in it besides what's due, that `look`, `hint` and `villages` speak of the
   game in hand, and that a refusal gives the right reason.
 - That each village can be won, needs its enchantment, and starts with no vessel outgrown.
 - That replies are quick. In the twelve villages, a search for par or a hint meets at most 20,000
-  positions, and one for a warning at most 150,000.
+  positions, and each search for a warning at most 150,000.
 - That no line crashes the game. Indexes and sums are checked at run time, and so is that a village
   can be won. A check that failed would stop the program, and not give a wrong answer.
 
