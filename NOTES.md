@@ -20,6 +20,10 @@ None.
 11. Every line gets an answer. No search goes on forever.
 12. I'm never told that a vessel has outgrown its usefulness while there's still a way to win.
 13. Asking to travel never changes my game unless it takes me to another village.
+14. Stopping and starting again on a journal gives back the same village, scores, games and pours to
+    undo. No change that I've had a reply to is lost, even if the program is killed.
+15. No file can give me a position or a score that legal moves don't reach.
+16. What I do in one village never changes another's unwon game or score.
 
 ## Other rules
 - Every move counts toward par: a fill, a pour, an emptying and a serving are one pour each.
@@ -50,4 +54,28 @@ None.
   in. `next`, when this village has no score and every other has one, says that it's the last
   thirsty village. Both then show the square, and leave the position, the pours that can be undone
   and the scores as they were.
-- A village starts afresh on each arrival from another. Best scores last until the program ends.
+- A village that I left unwon, even hopeless, is as I left it when I return, and every pour can still
+  be undone. One that I left won starts afresh, and keeps its score. Without a journal, games and
+  scores last until the program ends.
+- On arriving at a game that has pours, "You pick up where you left off." stands directly above the
+  square. No vessel's notice is repeated, nor is a victory. "Hopeless" is, as part of the square.
+- `villages` shows "3 pours so far" for an unwon game that has pours, after the score if there's one.
+- With a journal, I start in the village where I stopped, with its game as it was, even if won.
+  Giving another VILLAGE is travel, and is saved before the welcome. Giving the same one changes
+  nothing, so a won game stays won.
+- A missing journal is made at the start. After that, each change is saved before its reply is
+  printed, and a line that changes nothing writes nothing.
+- The journal's `best` is my shortest win in that village, and the earlier one on a tie. It stays
+  when I undo that win. Undone moves are left out of `game`.
+- A journal that play couldn't have written is refused whole, and left untouched. The message names
+  the file and the first line that's wrong or missing. Only the program's own spelling will do, so a
+  word cut short, a stray space, CR LF, a move after the win and anything after `end` are all wrong.
+  If a won `game` has no `best`, or is shorter than it, it's the `game` line that's wrong.
+- If the journal can't be read or saved, or its folder is missing, the program stops. The journal
+  stays as it was, and the unsaved change gets no reply.
+- A second run on a journal that's being played is refused at once as "in use", even through a
+  symbolic link. The lock is held on an empty FILE.lock beside the journal. That file stays there,
+  and blocks nobody once its run has ended or been killed.
+- Any trouble with the journal goes to standard error, names the file, and has exit status 2. If it's
+  found at the start, nothing is printed on standard output.
+- With a win and 50 pours in every village, the start and each reply take under two seconds.
