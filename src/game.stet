@@ -4,19 +4,28 @@ import ./solver { played, shortest_win, wins }
 
 part proofs/game
 
-type Turn { position: Position, best_route: List<Move>? }
+// A search is slow, so a replayed game puts it off for the turns that are only known to be
+// winnable.
+type Turn { position: Position, best_route: List<Move>?, is_put_off: Bool = false }
+  claim if @is_put_off { not cannot_be_won(@position) }
   claim if @best_route is some(route) { wins(@position, route) }
   claim every moves: List<Move> {
-    if wins(@position, moves) { @best_route is some(route) and route.size <= moves.size }
+    if wins(@position, moves) and not @is_put_off {
+      @best_route is some(route) and route.size <= moves.size
+    }
   }
 
 fn Turn.new(position: Position) -> Turn { Turn { position, best_route: shortest_win(position) } }
 
-pub type Game { turns: List<Turn> } where turns.size > 0
-  // Each position comes from the one before it by a move that the rules allow.
+pub type Game { turns: List<Turn>, pub readonly moves: List<Move> }
+  where turns.size == moves.size + 1
+  // Each position comes from the one before it by its move, which the rules allow.
   claim every pours in 1..@turns.size {
-    follows(@turns[pours - 1].position, @turns[pours].position)
+    @turns[pours - 1].position.after(@moves[pours - 1]) == @turns[pours].position
   }
+
+  // Par and hints are always at hand.
+  claim not @turns[0].is_put_off and not @turns[@moves.size].is_put_off
 
 pub spec fn follows(before: Position, after: Position) -> Bool {
   any move: Move { before.after(move) == after }
@@ -25,7 +34,32 @@ pub spec fn follows(before: Position, after: Position) -> Bool {
 pub fn Game.new(start: Position) -> Game {
   claim result.start() == start and result.position() == start and result.pours() == 0
 
-  Game { turns: [Turn(start)] }
+  Game { turns: [Turn(start)], moves: [] }
+}
+
+// The game that those moves make. It takes only a few searches, however many moves there are.
+pub fn Game.replayed(start: Position, moves: [Move]) -> Game {
+  proved require played(start, moves) is not none
+  claim result.start() == start and result.moves == moves
+
+  var positions: List<Position> = [start]
+  for at, move in moves {
+    positions.push(positions[at].after(move) else panic("the moves can be played"))
+  }
+
+  // A hopeless game stays hopeless, so a binary search finds the pour that lost it.
+  good_pours = positions[1..].partition_point(position => shortest_win(position) is not none)
+  turns = List.filled_by(positions.size, pours => {
+    if pours > good_pours {
+      Turn { position: positions[pours], best_route: none }
+    } else if pours == 0 or pours == moves.size {
+      Turn(positions[pours])
+    } else {
+      Turn { position: positions[pours], best_route: none, is_put_off: true }
+    }
+  })
+
+  Game { turns, moves }
 }
 
 pub fn Game.start(self) -> read Position { @turns[0].position }
@@ -69,18 +103,23 @@ pub fn Game.make(edit self, move: Move) {
   // No earlier position is changed.
   claim @start() == (old self).start()
   claim (old @turns).is_prefix_of(@turns)
+  claim if succeeds { @moves == old @moves + [move] }
 
   if @position().refusal(move) is some(refusal) { fail refusal }
   next = @position().after(move) else panic("a move that isn't refused has an outcome")
   @turns.push(Turn(next))
+  @moves.push(move)
 }
 
 // Takes back every pour after the first `pours`. Time is turned back, so growth is undone too.
 pub fn Game.rewind(edit self, pours: Int) {
   require 0 <= pours <= @pours()
-  claim @turns == (old @turns)[..pours + 1]
+  claim @moves == (old @moves)[..pours]
+  claim every at in 0..=pours { @position_after(at) == (old self).position_after(at) }
 
   @turns.truncate(pours + 1)
+  @moves.truncate(pours)
+  if @turns[pours].is_put_off { @turns[pours] = Turn(@turns[pours].position) }
 }
 
 // The shortest way to win from here, or none if there's no way.
@@ -103,7 +142,7 @@ pub fn Game.pours_to_undo(self) -> Int? {
       and every turn in @turns[@pours() - count + 1..] { cannot_be_won(turn.position) }
   }
 
-  @pours() - try @turns.find_last_where(turn => turn.best_route is not none)
+  @pours() - try @turns.find_last_where(turn => turn.is_put_off or turn.best_route is not none)
 }
 
 pub fn Game.is_hopeless(self) -> Bool {
