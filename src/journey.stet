@@ -1,50 +1,40 @@
 // A whole sitting at the game: takes each line that's typed, and returns what to print.
 import ./commands { Command }
-import ./game { Game, was_played }
+import ./game { Game }
 import ./position { Move }
+import ./progress { Progress, is_win }
 import ./screen
-import ./solver { wins }
 import ./villages { Village }
 
 part proofs/journey
 
-pub type Journey {
-  number: villages.Number,
-  game: Game,
-  scores: Map<villages.Number, Int> = Map(),  // The fewest pours, for each village that's served.
-  pub readonly is_over: Bool = false,
-}
-  // The game is the puzzle of the village that it's scored for.
-  claim @game.start() == villages.numbered(@number).start
-  // Each score is the length of a real win.
-  claim every number, best in @scores { can_be_won_in(number, best) }
-
-spec fn can_be_won_in(number: villages.Number, pours: Int) -> Bool {
-  any moves: List<Move> {
-    wins(villages.numbered(number).start, moves) and moves.size == pours
-  }
-}
+pub type Journey { pub readonly progress: Progress, game: Game, pub readonly is_over: Bool = false }
+  // The game in hand is the one that's recorded for this village.
+  claim @game.start() == villages.numbered(@progress.number).start
+  claim @game.moves == @progress.moves_in(@progress.number)
 
 // No score is below the par that any game in that village gives.
-pub proof fn scores_never_beat_par(journey: Journey, number: villages.Number, game: Game) {
+pub proof fn scores_never_beat_par(progress: Progress, number: villages.Number, game: Game) {
   require game.start() == villages.numbered(number).start
-  claim if journey.scores.get(number) is some(best) { game.par() is some(par) and par <= best }
+  claim if progress.bests.get(number) is some(best) { game.par() is some(par) and par <= best.size }
 }
 
 pub fn Journey.new(number: villages.Number) -> Journey {
-  claim result.number == number and result.is_just_arrived()
-  claim result.scores.is_empty() and not result.is_over
+  claim result.number() == number and result.is_just_arrived()
+  claim result.progress.bests.is_empty() and result.progress.games.is_empty() and not result.is_over
 
-  Journey { number, game: Game(villages.numbered(number).start) }
+  Journey { progress: Progress(number), game: Game(villages.numbered(number).start) }
 }
+
+fn Journey.number(self) -> villages.Number { @progress.number }
 
 fn Journey.village(self) -> read Village {
   from constants
 
-  villages.numbered(@number)
+  villages.numbered(@number())
 }
 
-pub fn Journey.greeting(self) -> Text { "{screen.welcome}\n\n{screen.arrival(@number, @game)}" }
+pub fn Journey.greeting(self) -> Text { "{screen.welcome}\n\n{screen.arrival(@number(), @game)}" }
 
 pub fn Journey.respond(edit self, line: Str) -> Text {
   claim terminates
@@ -58,11 +48,19 @@ pub fn Journey.respond(edit self, line: Str) -> Text {
 
   // Asking to travel never changes the game unless it leads to another village.
   claim if commands.parse(line, was.village(), was.game.position()) returns command {
-    if command is :next | :visit(_) and @number == was.number { identical(self, was) }
+    if command is :next | :visit(_) and @number() == was.number() { identical(self, was) }
+  }
+
+  // Nothing that's done in one village changes another's game or score.
+  claim every other: villages.Number {
+    if other != was.number() {
+      @progress.moves_in(other) == was.progress.moves_in(other)
+        and @progress.bests.get(other) == was.progress.bests.get(other)
+    }
   }
 
   // Each warning that a move has earned is in the reply.
-  claim if @game.pours() > was.game.pours() {
+  claim if @number() == was.number() and @game.pours() > was.game.pours() {
     every warning in screen.warnings(@village(), @game) { result.contains(warning) }
   }
 
@@ -78,8 +76,8 @@ pub fn Journey.respond(edit self, line: Str) -> Text {
     :hint => screen.hint(@village(), @game)
     :look => screen.square(@village(), @game)
     :next => @walk_on()
-    :list_villages => screen.village_list(@number, @scores)
-    :visit(number) if number == @number => screen.already_here(@village(), @game)
+    :list_villages => screen.village_list(@progress)
+    :visit(number) if number == @number() => screen.already_here(@village(), @game)
     :visit(number) => @visit(number)
     :help => screen.help()
     :quit => {
@@ -101,50 +99,66 @@ spec fn Journey.is_unmoved_by(self, command: Command) -> Bool {
     :restart => @game.pours() == 0
     :hint | :look | :list_villages | :help => true
     :next => @is_in_last_thirsty_village()
-    :visit(number) => number == @number
+    :visit(number) => number == @number()
     :quit => false
   }
 }
 
 spec fn Journey.is_in_last_thirsty_village(self) -> Bool {
-  not @scores.has(@number)
-    and every other: villages.Number { other == @number or @scores.has(other) }
+  not @progress.bests.has(@number())
+    and every other: villages.Number { other == @number() or @progress.bests.has(other) }
 }
 
 // What any other command does, and what it leaves alone.
 spec fn is_obeyed(was: Journey, command: Command, now: Journey) -> Bool {
   now.is_over == (was.is_over or command is :quit)
-    and (command is :next | :visit(_) or now.number == was.number)
+    and (command is :next | :visit(_) or now.number() == was.number())
     and if command is :make(_) and now.game.position().is_won() {
       is_scored(was, now)
     } else {
-      now.scores == was.scores
+      now.progress.bests == was.progress.bests
     }
     and match command {
       :make(move) => was.game.position().after(move) == now.game.position()
-        and now.game.pours() == was.game.pours() + 1
+        and now.game.moves == was.game.moves + [move]
         and is_rewound(now.game, 1, was.game)
       :undo(pours) => is_rewound(was.game, pours, now.game)
       :restart => is_rewound(was.game, was.game.pours(), now.game)
-      :next => now.number == was.next_village() and now.is_just_arrived()
-      :visit(number) => now.number == number and now.is_just_arrived()
+      :next => now.number() == was.next_village() and keeps_unwon_games(was, now)
+      :visit(number) => now.number() == number and keeps_unwon_games(was, now)
       :quit | :hint | :look | :list_villages | :help => now.game == was.game
     }
 }
 
-// A win is kept unless an earlier one was shorter, and no other village's score changes.
+// A win is kept unless an earlier one was as short, and no other village's score changes.
 spec fn is_scored(was: Journey, now: Journey) -> Bool {
-  pours = now.game.pours()
-  now.scores.get(now.number) == min(pours, was.scores.get(now.number) else pours)
+  kept = now.progress.bests.get(now.number())
+  (if was.progress.bests.get(now.number()) is some(best) and best.size <= now.game.pours() {
+    kept == best
+  } else {
+    kept == now.game.moves
+  })
     and every other: villages.Number {
-      other == now.number or now.scores.get(other) == was.scores.get(other)
+      other == now.number() or now.progress.bests.get(other) == was.progress.bests.get(other)
     }
+}
+
+// Each village has the game that it had, unless that was won, and then it starts afresh.
+spec fn keeps_unwon_games(was: Journey, now: Journey) -> Bool {
+  every number: villages.Number {
+    if is_win(number, was.progress.moves_in(number)) {
+      now.progress.moves_in(number).is_empty()
+    } else {
+      now.progress.moves_in(number) == was.progress.moves_in(number)
+    }
+  }
 }
 
 // True if `shorter` is `longer` without that many of its last pours.
 spec fn is_rewound(longer: Game, pours: Int, shorter: Game) -> Bool {
   pours >= 0
     and shorter.pours() == longer.pours() - pours
+    and shorter.moves == longer.moves[..shorter.pours()]
     and every at in 0..=shorter.pours() { shorter.position_after(at) == longer.position_after(at) }
 }
 
@@ -168,16 +182,14 @@ fn Journey.make(edit self, move: Move) -> Text {
   before = copy @game.position()
   if before.is_won() { return screen.already_won }
   @game.make(move) catch reason { return screen.refusal(village, before, reason) }
+  @progress.record(@game)
 
   after = @game.position()
   var parts: List<Text> = [screen.narration(village, move, before, after)]
   parts.append(screen.warnings(village, @game))
   parts.push(screen.square(village, @game))
   if after.is_won() {
-    proof was_played(@game, @game.pours())
-    edit best = @scores.get_or_insert(@number, @game.pours())
-    best = min(best, @game.pours())
-    parts.push("\n{screen.victory(village, @game)}\n{screen.way_onward(@scores)}")
+    parts.push("\n{screen.victory(village, @game)}\n{screen.way_onward(@progress)}")
   }
 
   proof joined_has_each(parts, "\n")
@@ -191,6 +203,7 @@ fn Journey.undo(edit self, pours: Int) -> Text {
   if @game.pours() == 0 { return "You haven't poured anything yet." }
   if pours > @game.pours() { return "You've only made {screen.pours(@game.pours())}." }
   @game.rewind(@game.pours() - pours)
+  @progress.record(@game)
   "You take back {screen.pours(pours)}.\n{screen.square(@village(), @game)}"
 }
 
@@ -198,35 +211,35 @@ fn Journey.walk_on(edit self) -> Text {
   claim @is_shown_in(result)
 
   next = @next_village()
-  if next == @number { screen.last_thirsty(@village(), @game) } else { @visit(next) }
+  if next == @number() { screen.last_thirsty(@village(), @game) } else { @visit(next) }
 }
 
 // The road is a ring, and passes by any village that's been served, unless they all have.
 fn Journey.next_village(self) -> villages.Number {
   claim every other: villages.Number {
-    if not @scores.has(other) {
-      not @scores.has(result) and @steps_to(result) <= @steps_to(other)
+    if not @progress.bests.has(other) {
+      not @progress.bests.has(result) and @steps_to(result) <= @steps_to(other)
     }
   }
 
-  claim if every other: villages.Number { @scores.has(other) } { @steps_to(result) == 1 }
-  claim (result == @number) == @is_in_last_thirsty_village()
+  claim if every other: villages.Number { @progress.bests.has(other) } { @steps_to(result) == 1 }
+  claim (result == @number()) == @is_in_last_thirsty_village()
 
-  ahead = List.filled_by(villages.count, steps => (@number + steps) % villages.count + 1)
+  ahead = List.filled_by(villages.count, steps => (@number() + steps) % villages.count + 1)
   prove every other: villages.Number { ahead[@steps_to(other) - 1] == other }
-  ahead.first_where(number => not @scores.has(number)) else ahead[0]
+  ahead.first_where(number => not @progress.bests.has(number)) else ahead[0]
 }
 
 // How far along the road a village is. This one is a whole round away.
 spec fn Journey.steps_to(self, number: villages.Number) -> Int {
-  if number > @number { number - @number } else { number + villages.count - @number }
+  if number > @number() { number - @number() } else { number + villages.count - @number() }
 }
 
 fn Journey.visit(edit self, number: villages.Number) -> Text {
-  proved require number != @number
-  claim @game.pours() == 0 and @is_shown_in(result)
+  proved require number != @number()
+  claim @is_shown_in(result)
 
-  @game = Game(villages.numbered(number).start)
-  @number = number
+  @progress.travel(number)
+  @game = Game.replayed(villages.numbered(number).start, @progress.moves_in(number))
   screen.arrival(number, @game)
 }

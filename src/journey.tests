@@ -311,9 +311,64 @@ test "next goes round to a village that's still thirsty" {
   expect reply(1, "{first_win}, village 12, next").starts_with("== Nether Puddle")
 }
 
-test "any village can be visited, and starts afresh" {
-  expect reply(2, "f j, village 3, village 2, look") == reply(2, "look")
+test "any village can be visited, and keeps its game" {
+  expect reply(2, "f j, village 3, village 2, look") == reply(2, "f j, look")
   expect reply(2, "village {each("0", "13", "two")}") == "The villages are numbered from 1 to 12."
+}
+
+test "a game that's picked up says so, just above the square" {
+  expect reply(2, "f j, p j t, village 3, f j, village 2") == """
+    == Nether Puddle (village 2 of 12) ==
+    Another square, another thimble, and it's already too big for Dunstan.
+    But what stays behind in a jug after a pour is a measure too.
+
+    You pick up where you left off.
+      thimble  3 of 4  [~~~.]  grows by 1
+      jug      1 of 4  [~...]
+      Spring: 3 cups. Pours: 2, par 6.
+      Dunstan wants 1, Edith wants 5.
+    """
+  expect reply(3, "f j, village 2, next")
+    .ends_with("\n\nYou pick up where you left off.\n{reply(3, "f j, look")}")
+  expect reply(2, "f j, undo, village 3, village 2") == reply(1, "village 2")
+}
+
+test "a hopeless game is picked up with its way back, but without its old notices" {
+  expect reply(1, "f t, f t, next, village 1").ends_with("""
+    think who should drink first.
+
+    You pick up where you left off.
+      thimble  2 of 3  [~~.]  grows by 1
+      Spring: 6 cups. Pours: 2, par 7.
+      Ada wants 2, Bram wants 1, Cora wants 4.
+    Hopeless: there's enough water, but no way at all to measure it out.
+    Undo 1 pour to have a chance again, or restart.
+    """)
+}
+
+test "a game that's picked up goes on as if it had never been left" {
+  before = each("f j, p j t, s j", "f j, p j t, e j, f j", "f t, e t")
+  after = each("undo", "undo 2", "undo, hint", "restart", "f t", "undo, f t", "hint")
+  expect reply(2, "{before}, next, f j, village 2, {after}") == reply(2, "{before}, {after}")
+}
+
+test "a village that's left won starts afresh, unless the win was undone" {
+  expect reply(1, "{first_win}, next, village 1") == reply(2, "village 1")
+  expect reply(1, "{first_win}, undo, next, village 1, s t") == reply(1, first_win)
+}
+
+test "the list counts the pours of each unwon game, after any score" {
+  expect reply(2, "f j, p j t, next, f j, villages").starts_with("""
+       1  Little Dripping  par 7
+       2  Nether Puddle    par 6   2 pours so far
+    >  3  Twice Brewed     par 7   1 pour so far
+       4  Odd Ending       par 8
+
+    """)
+  expect reply(1, "{first_win}, next, village 1, f t, villages")
+    .starts_with(">  1  Little Dripping  par 7   served in 7, 1 pour so far\n")
+  expect reply(1, "{first_win}, undo, next, villages")
+    .starts_with("   1  Little Dripping  par 7   served in 7, 6 pours so far\n")
 }
 
 test "a lost game can still be undone after asking for the village that it's in" {

@@ -218,7 +218,7 @@ pub fn Position.after(self, move: Move) -> Position? {
 
   if @refusal(move) is not none { return none }
 
-  var next = self
+  var next = copy self
   match move {
     :fill(vessel) => next.spring -= next.vessels[vessel].receive(@spring)
     :pour(source, receiver) => {

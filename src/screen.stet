@@ -4,6 +4,7 @@ import ./commands { Verb, cups, spelling }
 import ./game { Game, cannot_be_won }
 import ./outgrowing { Warning, is_outgrown, is_warning_due, warning }
 import ./position { Move, Position, Refusal }
+import ./progress { Progress }
 import ./villages { Village }
 
 pub const welcome = """
@@ -30,7 +31,9 @@ pub fn help() -> Text {
 
 pub fn arrival(number: villages.Number, game: Game) -> Text {
   village = villages.numbered(number)
-  "== {village.name} (village {number} of {villages.count}) ==\n{village.tale}\n\n{square(village, game)}"
+  heading = "== {village.name} (village {number} of {villages.count}) =="
+  reminder = if game.pours() > 0 { "You pick up where you left off.\n" } else { "" }
+  "{heading}\n{village.tale}\n\n{reminder}{square(village, game)}"
 }
 
 pub fn already_here(village: Village, game: Game) -> Text {
@@ -229,23 +232,36 @@ table thimble_fate(capacity: Int) -> Str {
   else    => "The thimble settles into the ground with a sigh. The village has a well."
 }
 
-// Says what there's left to do after a win. `scores` has the fewest pours for each village served.
-pub fn way_onward(scores: Map<villages.Number, Int>) -> Text {
-  if scores.size < villages.count { return "Type next to walk on, or restart to try again." }
+// Says what there's left to do after a win.
+pub fn way_onward(progress: Progress) -> Text {
+  if progress.bests.size < villages.count {
+    return "Type next to walk on, or restart to try again."
+  }
+
   "Every village is served, and the tailor mends her pocket at last.\nType villages to see your scores."
 }
 
-pub fn village_list(current: villages.Number, scores: Map<villages.Number, Int>) -> Text {
+pub fn village_list(progress: Progress) -> Text {
   var rows = List<List<Text>>()
   for number in 1..=villages.count {
     village = villages.numbered(number)
     rows.push([
-      "{if number == current { ">" } else { " " }} {"{number}".pad_start(2)}",
+      "{if number == progress.number { ">" } else { " " }} {"{number}".pad_start(2)}",
       village.name,
       "par {par(Game(village.start))}",
-      if scores.get(number) is some(best) { "served in {best}" } else { "" },
+      standing(progress, number),
     ])
   }
 
   "{unicode.format_table(rows, []).trim_end()}\nType village and a number to go there."
+}
+
+fn standing(progress: Progress, number: villages.Number) -> Text {
+  var parts = List<Text>()
+  if progress.bests.get(number) is some(best) { parts.push("served in {best.size}") }
+  if progress.games.get(number) is some(moves) and not progress.has_won_game(number) {
+    parts.push("{pours(moves.size)} so far")
+  }
+
+  parts.join(", ")
 }
