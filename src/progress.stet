@@ -76,3 +76,22 @@ pub fn Progress.travel(edit self, number: villages.Number) {
   if number != @number and @has_won_game(@number) { _ = @games.swap_remove(@number) }
   @number = number
 }
+
+// Gives a village that has no score its best win. Returns false if play couldn't have.
+pub fn Progress.restore_best(edit self, number: villages.Number, moves: List<Move>) -> Bool {
+  require not @bests.has(number)
+
+  end = outcome(number, moves) else return false
+  if not end.is_won() { return false }
+  @bests[number] = moves
+  true
+}
+
+// Gives a village its game. Returns false if play couldn't have left that game there.
+pub fn Progress.restore_game(edit self, number: villages.Number, moves: List<Move>) -> Bool {
+  end = outcome(number, moves) else return false
+  is_scored = @bests.get(number) is some(best) and best.size <= moves.size
+  if moves.is_empty() or (end.is_won() and not (number == @number and is_scored)) { return false }
+  @games[number] = moves
+  true
+}
