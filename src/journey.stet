@@ -23,7 +23,13 @@ pub fn Journey.new(number: villages.Number) -> Journey {
   claim result.number() == number and result.is_just_arrived()
   claim result.progress.bests.is_empty() and result.progress.games.is_empty() and not result.is_over
 
-  Journey { progress: Progress(number), game: Game(villages.numbered(number).start) }
+  Journey.resumed(Progress(number))
+}
+
+pub fn Journey.resumed(take progress: Progress) -> Journey {
+  claim result.progress == old progress and not result.is_over
+
+  Journey { game: progress.game_in_hand(), progress }
 }
 
 fn Journey.number(self) -> villages.Number { @progress.number }
@@ -240,6 +246,6 @@ fn Journey.visit(edit self, number: villages.Number) -> Text {
   claim @is_shown_in(result)
 
   @progress.travel(number)
-  @game = Game.replayed(villages.numbered(number).start, @progress.moves_in(number))
+  @game = @progress.game_in_hand()
   screen.arrival(number, @game)
 }

@@ -78,6 +78,11 @@ test "help has a line for each command" {
     .any(line => line.starts_with("  {verb.usage}  ") and line.ends_with(verb.purpose))
 }
 
+test "help ends by saying how to keep a journal" {
+  expect reply(1, "help")
+    .ends_with("the jug.\nTo keep your progress, start the game with --journal FILE.")
+}
+
 test "undo and restart turn back the water, the growth and the count" {
   expect reply(2, "f j, p j t, undo") == "You take back 1 pour.\n{reply(2, "f j, look")}"
   expect reply(2, "f j, p j t, s j, restart") == "You take back 3 pours.\n{reply(2, "look")}"

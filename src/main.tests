@@ -1,5 +1,10 @@
 // These tests run the real main on a simulated machine.
-import server/scenarios { run_command, start_command }
+import file_details
+import tasks
+import server/scenarios {
+  CommandResult, HostProcess, becomes_true, main_host, read_file, run_command, start_command,
+  write_file,
+}
 
 fn with_game(scene: fn()) { scenarios.run(main, autostart: false, scene) }
 
@@ -28,5 +33,147 @@ test "the command line chooses the first village" with scenarios {
     expect run_command("12").stdout.contains("== Wellsworth")
     expect run_command("0").exit_code == 2 and run_command("13").exit_code == 2
     expect run_command("--help").stdout.contains("usage")
+  })
+}
+
+fn page(lines: Str) -> Text { "The Growing Thimble journal\n{lines}\nend\n" }
+
+// Starts a run, and waits for its welcome.
+fn start_playing(arguments: Str) -> HostProcess {
+  process = start_command(arguments)
+  expect becomes_true(1m, () => process.stdout().ends_with("\n\n"))
+  process
+}
+
+// Types the line, and waits for its reply.
+fn say(process: HostProcess, line: Str) {
+  before = process.stdout().size
+  process.type_text("{line}\n")
+  expect becomes_true(1m, () => process.stdout()[before..].ends_with("\n\n"))
+}
+
+fn disk_changes() -> Int { main_host().edit_disk((edit disk) => disk.changes_tried) }
+
+fn refused(message: Str) -> CommandResult {
+  CommandResult { exit_code: 2, stderr: "thimble: {message}\n" }
+}
+
+test "without a journal, no file is touched" with scenarios {
+  with_game(() => {
+    before = disk_changes()
+    expect run_command("2", input: "fill jug\nnext\nquit\n").exit_code == 0
+    expect disk_changes() == before
+  })
+}
+
+test "a missing journal is made at the start" with scenarios {
+  with_game(() => {
+    expect run_command("--journal j") == run_command("") and read_file("j") == page("at 1")
+    expect run_command("3 --journal k") == run_command("3") and read_file("k") == page("at 3")
+  })
+}
+
+test "a village on the command line is travel, so only another one clears a won game"
+    with scenarios {
+  with_game(() => {
+    _ = run_command("--journal j 2", input: "f j\np j t\nf t\nf t\ns t\ns j\n")
+    won = read_file("j") else panic("it was saved")
+    expect run_command("--journal j 2").stdout.ends_with("Everyone is served.\n\n")
+    expect read_file("j") == won
+
+    expect run_command("--journal j 3") == run_command("3")
+    expect read_file("j") == page("at 3\n{won.lines()[2]}")
+  })
+}
+
+test "a line that changes nothing writes nothing, and nor does starting again" with scenarios {
+  with_game(() => {
+    _ = run_command("--journal j 2", input: "fill jug\n")
+    before = disk_changes()
+    lines = "look\nhint\nhelp\nvillages\nvillage 2\nfill jug\nundo 2\ndance\n\nquit\n"
+    expect run_command(each("--journal j", "--journal j 2"), input: lines).exit_code == 0
+    expect disk_changes() == before
+  })
+}
+
+test "a damaged journal is refused, and left as it is" with scenarios {
+  with_game(() => {
+    (contents, line) = each(("", 1), (page("at 2\ngame 2: empty jug"), 3))
+    write_file("j", contents)
+    expect run_command("--journal j 3", input: "fill jug\n")
+      == refused("the journal j is damaged: line {line} is wrong or missing")
+    expect read_file("j") == contents
+  })
+}
+
+test "a journal that can't be opened or made stops the game at the start" with scenarios {
+  with_game(() => {
+    write_file("folder/private", page("at 2"))
+    main_host().edit_disk((edit disk) => disk.denied = ["folder/private"])
+    expect run_command("--journal folder/private")
+      == refused("can't open the journal folder/private: access is denied")
+    expect run_command("--journal folder")
+      == refused("can't open the journal folder: it's a folder")
+    expect run_command("--journal nowhere/j")
+      == refused("can't open the journal nowhere/j: no such file or folder")
+  })
+}
+
+test "a change that can't be saved gets no reply" with scenarios {
+  with_game(() => {
+    process = start_playing("--journal j 2")
+    say(process, "fill jug")
+    shown = process.stdout()
+    main_host().edit_disk((edit disk) => disk.free_bytes = 0)
+    process.type_text("{each("fill thimble", "undo", "next")}\nlook\n")
+    expect process.wait_for_exit(1m) == 2 and process.stdout() == shown
+    expect process.stderr().starts_with("thimble: can't save the journal j: ")
+    expect run_command("--journal j 3") == CommandResult { exit_code: 2, stderr: process.stderr() }
+    expect read_file("j") == page("at 2\ngame 2: fill jug")
+  })
+}
+
+test "a second run is refused while the first goes on, but not once that's killed" with scenarios {
+  with_game(() => {
+    first = start_playing("--journal j 2")
+    for line in ["fill jug", "pour jug into thimble"] {
+      expect run_command("--journal j 3") == refused("the journal j is in use by another game")
+      say(first, line)
+    }
+
+    expect run_command("--journal other").exit_code == 0
+    first.signal(:kill)
+    _ = first.wait_for_exit(1m)
+    expect run_command("--journal j").stdout.contains("Pours: 2, par 6.")
+  })
+}
+
+test "a link leads to the same journal, and to the same lock" with scenarios {
+  with_game(() => {
+    write_file("folder/j", page("at 2"))
+    main_host().edit_disk((edit disk) => {
+      with Fs, Disk, FileInfo, FileControl = edit disk {
+        file_details.make_symlink("folder/j", "link")
+      }
+    })
+
+    say(start_playing("--journal link"), "fill jug")
+    expect read_file("folder/j") == page("at 2\ngame 2: fill jug")
+    expect run_command("--journal folder/j")
+      == refused("the journal folder/j is in use by another game")
+  })
+}
+
+test "of runs that start together, each is either refused or has its move kept" with scenarios {
+  with_game(() => {
+    runs = simulate(
+      only: [],
+      () => tasks.map_index(3, at => run_command("--journal j {at + 1}", input: "fill thimble\n")),
+    )
+    kept = read_file("j") else panic("one of them made it")
+    for at, run in runs {
+      expect run.exit_code == 0 or run == refused("the journal j is in use by another game")
+      expect kept.contains("game {at + 1}: fill thimble\n") == (run.exit_code == 0)
+    }
   })
 }

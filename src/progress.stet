@@ -52,6 +52,10 @@ pub fn Progress.new(number: villages.Number) -> Progress {
 
 pub fn Progress.moves_in(self, number: villages.Number) -> [Move] { @games.get(number) else [] }
 
+pub fn Progress.game_in_hand(self) -> Game {
+  Game.replayed(villages.numbered(@number).start, @moves_in(@number))
+}
+
 pub fn Progress.has_won_game(self, number: villages.Number) -> Bool {
   claim result == is_win(number, @moves_in(number))
 

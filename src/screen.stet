@@ -26,6 +26,7 @@ pub fn help() -> Text {
     {unicode.format_table(rows, []).trim_end()}
 
     Words can be cut short: "p t j" pours the thimble into the jug.
+    To keep your progress, start the game with --journal FILE.
     """
 }
 

@@ -1,0 +1,69 @@
+// Keeps a journal on the disk, for one run at a time.
+import file_details
+import io
+import system { FsError }
+import ./journal
+import ./progress { Progress }
+
+pub type JournalFile {
+  name: Path,  // As the player gave it.
+  path: Path,  // Where any link leads, so that each name for the journal meets the same lock.
+  lock: io.Lock,
+  pub readonly saved: Progress?,  // This is none until a missing journal has been made.
+}
+
+type Problem = in_use | wrong_line(Int) | cannot_open(FsError) | cannot_save(FsError)
+
+pub type Trouble { name: Path, problem: Problem }
+
+pub Trouble is Shown {
+  fn text(self) -> LogLine {
+    match @problem {
+      :in_use => "the journal {@name} is in use by another game"
+      :wrong_line(line) => "the journal {@name} is damaged: line {line} is wrong or missing"
+      :cannot_open(reason) => "can't open the journal {@name}: {reason}"
+      :cannot_save(reason) => "can't save the journal {@name}: {reason}"
+    }
+  }
+}
+
+pub fn JournalFile.open(name: Path) -> JournalFile {
+  lock_and_read(name) catch e {
+    problem: Problem = match e {
+      journal.WrongLine(wrong) => :wrong_line(wrong.line)
+      Problem(found) => found
+      io.Error(cause) => :cannot_open(cause.reason)
+    }
+
+    fail Trouble { name, problem }
+  }
+}
+
+fn lock_and_read(name: Path) -> JournalFile {
+  // Reading a pipe could wait forever, and no lock file belongs beside a device or a folder.
+  if io.stat(name) is some(stat) and stat.kind != :file {
+    fail io.error(name, if stat.kind == :folder { :is_folder } else { :not_file })
+  }
+
+  // A save puts a new file in the journal's place, so the lock has to be on another.
+  path = file_details.resolve_link(name)
+  lock = io.lock("{path}.lock", wait: 0s) catch io.Error { reason: :busy, .. } {
+    fail Problem.in_use
+  }
+
+  contents = io.read(path) catch io.Error { reason: :missing, .. } {
+    return JournalFile { name, path, lock, saved: none }
+  }
+
+  JournalFile { name, path, lock, saved: journal.decode(contents) }
+}
+
+// Saves the progress, unless the journal has it already.
+pub fn JournalFile.keep(edit self, progress: Progress) {
+  if @saved == progress { return }
+  io.save(@path, journal.encode(progress)) catch e {
+    fail Trouble { name: @name, problem: :cannot_save(e.reason) }
+  }
+
+  @saved = progress
+}
