@@ -72,7 +72,8 @@ None.
   word cut short, a stray space, CR LF, a move after the win and anything after `end` are all wrong.
   If a won `game` has no `best`, or is shorter than it, it's the `game` line that's wrong.
 - If the journal can't be read or saved, or its folder is missing, the program stops. The journal
-  stays as it was, and the unsaved change gets no reply.
+  stays as it was, and the unsaved change gets no reply. If the disk fails at the very end of a
+  save, and again as the old journal is put back, the message says that it may have that change.
 - A second run on a journal that's being played is refused at once as "in use", even through a
   symbolic link. The lock is held on an empty FILE.lock beside the journal. That file stays there,
   and blocks nobody once its run has ended or been killed.

@@ -12,7 +12,12 @@ pub type JournalFile {
   pub readonly saved: Progress?,  // This is none until a missing journal has been made.
 }
 
-type Problem = in_use | wrong_line(Int) | cannot_open(FsError) | cannot_save(FsError)
+type Problem =
+  | in_use
+  | wrong_line(Int)
+  | cannot_open(FsError)
+  | cannot_save(FsError)
+  | cannot_put_back(FsError)
 
 pub type Trouble { name: Path, problem: Problem }
 
@@ -23,6 +28,8 @@ pub Trouble is Shown {
       :wrong_line(line) => "the journal {@name} is damaged: line {line} is wrong or missing"
       :cannot_open(reason) => "can't open the journal {@name}: {reason}"
       :cannot_save(reason) => "can't save the journal {@name}: {reason}"
+      :cannot_put_back(reason) =>
+        "can't save the journal {@name}: {reason}, and it may or may not have the last change"
     }
   }
 }
@@ -62,8 +69,20 @@ fn lock_and_read(name: Path) -> JournalFile {
 pub fn JournalFile.keep(edit self, progress: Progress) {
   if @saved == progress { return }
   io.save(@path, journal.encode(progress)) catch e {
+    @put_back() catch _ {
+      fail Trouble { name: @name, problem: :cannot_put_back(e.reason) }
+    }
+
     fail Trouble { name: @name, problem: :cannot_save(e.reason) }
   }
 
   @saved = progress
+}
+
+// A save can fail at its last sync, when the new file has already taken the journal's place.
+fn JournalFile.put_back(self) {
+  saved = @saved else return io.remove(@path)
+  text = journal.encode(saved)
+  contents = io.read(@path) catch io.Error { reason: :missing, .. } { return }
+  if contents != text.bytes { io.save(@path, text) }
 }

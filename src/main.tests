@@ -177,3 +177,43 @@ test "of runs that start together, each is either refused or has its move kept" 
     }
   })
 }
+
+test "whatever fails, the journal has each change that got a reply" with scenarios {
+  set_time_limit(120s)
+  with_game(() => {
+    // The journal before the welcome, and after each reply.
+    stages: List<Text?> = [
+      each(none, page("at 1")),
+      page("at 2"),
+      page("at 2\ngame 2: fill jug"),
+      page("at 3\ngame 2: fill jug"),
+    ]
+    if stages[0] is some(contents) { write_file("j", contents) }
+
+    run = simulate(() => run_command("--journal j 2", input: "fill jug\nnext\n"))
+    replies = run.stdout.count("Spring: ")
+    if run.exit_code == 0 { expect replies == 3 }
+    if run.stderr.ends_with("it may or may not have the last change\n") {
+      expect run.exit_code == 2 and stages[replies..replies + 2].has(read_file("j"))
+    } else if run.exit_code is 0 | 2 {
+      expect read_file("j") == stages[replies]
+    } else {
+      expect stages[replies..].has(read_file("j"))  // It was cut off, maybe just before a reply.
+    }
+
+    expect run_command("--journal j").exit_code == 0
+  })
+}
+
+test "a save that fails after it has replaced the journal is put back" with scenarios {
+  with_game(() => {
+    before: Text? = each(none, page("at 1"))
+    if before is some(contents) { write_file("j", contents) }
+    run = simulate(
+      replay: "error(Disk.sync_yielding, 2, failed(other))",
+      () => run_command("--journal j 2"),
+    )
+    expect run == refused("can't save the journal j: the system reported an error")
+    expect read_file("j") == before
+  })
+}
