@@ -1,0 +1,411 @@
+// Whole sittings, with all that they print. These run the real main on a simulated machine.
+import server/scenarios { CommandResult, run_command, write_file }
+import ./main
+
+const welcome = """
+  THE GROWING THIMBLE
+  Serve each villager exactly what they ask for, before the spring runs dry.
+  Try "fill thimble", or type help.
+  """
+
+const little_dripping = """
+  == Little Dripping (village 1 of 12) ==
+  A tailor with a hole in her pocket has dropped a thimble in the square.
+  It grows each time it's filled to the brim, so think who should drink first.
+  """
+
+const nether_puddle = """
+  == Nether Puddle (village 2 of 12) ==
+  Another square, another thimble, and it's already too big for Dunstan.
+  But what stays behind in a jug after a pour is a measure too.
+  """
+
+const twice_brewed = """
+  == Twice Brewed (village 3 of 12) ==
+  This thimble grows two cups at a time, and skips the sizes in between.
+  The brewers won't hear of rounding.
+  """
+
+const later_villages = """
+     4  Odd Ending       par 8
+     5  Market Sopping   par 9
+     6  Walnut Bottom    par 10
+     7  Great Gulping    par 10
+     8  Long Swallow     par 11
+     9  Threadbare       par 13
+    10  Snail's Pace     par 13
+    11  Much Spilling    par 14
+    12  Wellsworth       par 18
+  Type village and a number to go there.
+  """
+
+// The lines to type are separated by commas.
+fn expect_sitting(arguments: Str, lines: Str, replies: Str) {
+  expect run_command(arguments, input: "{lines.replace(", ", "\n")}\n")
+    == CommandResult { stdout: "{welcome}\n\n{replies}\n\n" }
+}
+
+test "each village keeps its game, with no journal" with scenarios {
+  scenarios.run(main.main, autostart: false, () => {
+    expect_sitting(
+      "2",
+      "fill jug, pour jug into thimble, village 3, fill jug, villages, village 2, undo 2, next, village 2",
+      """
+        {nether_puddle}
+
+          thimble  0 of 3  [...]   grows by 1
+          jug      0 of 4  [....]
+          Spring: 7 cups. Pours: 0, par 6.
+          Dunstan wants 1, Edith wants 5.
+
+        You draw 4 cups into the jug.
+          thimble  0 of 3  [...]   grows by 1
+          jug      4 of 4  [~~~~]
+          Spring: 3 cups. Pours: 1, par 6.
+          Dunstan wants 1, Edith wants 5.
+
+        You pour 3 cups from the jug into the thimble.
+        The thimble brims, shivers, and grows from 3 to 4 cups!
+          thimble  3 of 4  [~~~.]  grows by 1
+          jug      1 of 4  [~...]
+          Spring: 3 cups. Pours: 2, par 6.
+          Dunstan wants 1, Edith wants 5.
+
+        {twice_brewed}
+
+          thimble  0 of 3  [...]      grows by 2
+          jug      0 of 7  [.......]
+          Spring: 15 cups. Pours: 0, par 7.
+          Fern wants 5, Giles wants 8.
+
+        You draw 7 cups into the jug.
+          thimble  0 of 3  [...]      grows by 2
+          jug      7 of 7  [~~~~~~~]
+          Spring: 8 cups. Pours: 1, par 7.
+          Fern wants 5, Giles wants 8.
+
+           1  Little Dripping  par 7
+           2  Nether Puddle    par 6   2 pours so far
+        >  3  Twice Brewed     par 7   1 pour so far
+        {later_villages}
+
+        {nether_puddle}
+
+        You pick up where you left off.
+          thimble  3 of 4  [~~~.]  grows by 1
+          jug      1 of 4  [~...]
+          Spring: 3 cups. Pours: 2, par 6.
+          Dunstan wants 1, Edith wants 5.
+
+        You take back 2 pours.
+          thimble  0 of 3  [...]   grows by 1
+          jug      0 of 4  [....]
+          Spring: 7 cups. Pours: 0, par 6.
+          Dunstan wants 1, Edith wants 5.
+
+        {twice_brewed}
+
+        You pick up where you left off.
+          thimble  0 of 3  [...]      grows by 2
+          jug      7 of 7  [~~~~~~~]
+          Spring: 8 cups. Pours: 1, par 7.
+          Fern wants 5, Giles wants 8.
+
+        {nether_puddle}
+
+          thimble  0 of 3  [...]   grows by 1
+          jug      0 of 4  [....]
+          Spring: 7 cups. Pours: 0, par 6.
+          Dunstan wants 1, Edith wants 5.
+        """,
+    )
+  })
+}
+
+test "three evenings on one journal" with scenarios {
+  scenarios.run(main.main, autostart: false, () => {
+    expect_sitting(
+      "--journal j",
+      "fill thimble, serve thimble to Bram, fill thimble, serve thimble to Ada, fill thimble, fill thimble, serve thimble to Cora, next, fill jug, pour jug into thimble",
+      """
+        {little_dripping}
+
+          thimble  0 of 1  [.]  grows by 1
+          Spring: 8 cups. Pours: 0, par 7.
+          Ada wants 2, Bram wants 1, Cora wants 4.
+
+        You draw 1 cup into the thimble.
+        The thimble brims, shivers, and grows from 1 to 2 cups!
+          thimble  1 of 2  [~.]  grows by 1
+          Spring: 7 cups. Pours: 1, par 7.
+          Ada wants 2, Bram wants 1, Cora wants 4.
+
+        Bram takes exactly 1 cup, and thanks you.
+          thimble  0 of 2  [..]  grows by 1
+          Spring: 7 cups. Pours: 2, par 7.
+          Ada wants 2, Cora wants 4.
+
+        You draw 2 cups into the thimble.
+        The thimble brims, shivers, and grows from 2 to 3 cups!
+          thimble  2 of 3  [~~.]  grows by 1
+          Spring: 5 cups. Pours: 3, par 7.
+          Ada wants 2, Cora wants 4.
+
+        Ada takes exactly 2 cups, and thanks you.
+          thimble  0 of 3  [...]  grows by 1
+          Spring: 5 cups. Pours: 4, par 7.
+          Cora wants 4.
+
+        You draw 3 cups into the thimble.
+        The thimble brims, shivers, and grows from 3 to 4 cups!
+          thimble  3 of 4  [~~~.]  grows by 1
+          Spring: 2 cups. Pours: 5, par 7.
+          Cora wants 4.
+
+        You draw 1 cup into the thimble.
+        The thimble brims, shivers, and grows from 4 to 5 cups!
+          thimble  4 of 5  [~~~~.]  grows by 1
+          Spring: 1 cup. Pours: 6, par 7.
+          Cora wants 4.
+
+        Cora takes exactly 4 cups, and thanks you.
+          thimble  0 of 5  [.....]  grows by 1
+          Spring: 1 cup. Pours: 7, par 7.
+          Everyone is served.
+
+        Little Dripping is served, in 7 pours. That's par: it can't be done in fewer.
+        You leave the thimble in the square. It could pass for a teapot now.
+        Type next to walk on, or restart to try again.
+
+        {nether_puddle}
+
+          thimble  0 of 3  [...]   grows by 1
+          jug      0 of 4  [....]
+          Spring: 7 cups. Pours: 0, par 6.
+          Dunstan wants 1, Edith wants 5.
+
+        You draw 4 cups into the jug.
+          thimble  0 of 3  [...]   grows by 1
+          jug      4 of 4  [~~~~]
+          Spring: 3 cups. Pours: 1, par 6.
+          Dunstan wants 1, Edith wants 5.
+
+        You pour 3 cups from the jug into the thimble.
+        The thimble brims, shivers, and grows from 3 to 4 cups!
+          thimble  3 of 4  [~~~.]  grows by 1
+          jug      1 of 4  [~...]
+          Spring: 3 cups. Pours: 2, par 6.
+          Dunstan wants 1, Edith wants 5.
+        """,
+    )
+
+    expect_sitting(
+      "--journal j",
+      "undo, village 1, fill thimble, villages, quit",
+      """
+        {nether_puddle}
+
+        You pick up where you left off.
+          thimble  3 of 4  [~~~.]  grows by 1
+          jug      1 of 4  [~...]
+          Spring: 3 cups. Pours: 2, par 6.
+          Dunstan wants 1, Edith wants 5.
+
+        You take back 1 pour.
+          thimble  0 of 3  [...]   grows by 1
+          jug      4 of 4  [~~~~]
+          Spring: 3 cups. Pours: 1, par 6.
+          Dunstan wants 1, Edith wants 5.
+
+        {little_dripping}
+
+          thimble  0 of 1  [.]  grows by 1
+          Spring: 8 cups. Pours: 0, par 7.
+          Ada wants 2, Bram wants 1, Cora wants 4.
+
+        You draw 1 cup into the thimble.
+        The thimble brims, shivers, and grows from 1 to 2 cups!
+          thimble  1 of 2  [~.]  grows by 1
+          Spring: 7 cups. Pours: 1, par 7.
+          Ada wants 2, Bram wants 1, Cora wants 4.
+
+        >  1  Little Dripping  par 7   served in 7, 1 pour so far
+           2  Nether Puddle    par 6   1 pour so far
+           3  Twice Brewed     par 7
+        {later_villages}
+
+        Goodbye.
+        """,
+    )
+
+    expect_sitting(
+      "--journal j 2",
+      "undo, village 1",
+      """
+        {nether_puddle}
+
+        You pick up where you left off.
+          thimble  0 of 3  [...]   grows by 1
+          jug      4 of 4  [~~~~]
+          Spring: 3 cups. Pours: 1, par 6.
+          Dunstan wants 1, Edith wants 5.
+
+        You take back 1 pour.
+          thimble  0 of 3  [...]   grows by 1
+          jug      0 of 4  [....]
+          Spring: 7 cups. Pours: 0, par 6.
+          Dunstan wants 1, Edith wants 5.
+
+        {little_dripping}
+
+        You pick up where you left off.
+          thimble  1 of 2  [~.]  grows by 1
+          Spring: 7 cups. Pours: 1, par 7.
+          Ada wants 2, Bram wants 1, Cora wants 4.
+        """,
+    )
+  })
+}
+
+test "a won game is picked up, undone and bettered" with scenarios {
+  scenarios.run(main.main, autostart: false, () => {
+    write_file(
+      "j",
+      """
+        The Growing Thimble journal
+        at 2
+        game 1: fill thimble, fill thimble
+        best 2: fill jug, pour jug into thimble, fill thimble, fill thimble, serve thimble to Edith, fill thimble, serve thimble to Dunstan
+        game 2: fill jug, pour jug into thimble, fill thimble, fill thimble, serve thimble to Edith, fill thimble, serve thimble to Dunstan
+        end
+
+        """,
+    )
+
+    expect_sitting(
+      "--journal j",
+      "undo, restart, fill jug, pour jug into thimble, fill thimble, fill thimble, serve thimble to Edith, serve jug to Dunstan, village 1, villages, village 2",
+      """
+        {nether_puddle}
+
+        You pick up where you left off.
+          thimble  0 of 6  [......]  grows by 1
+          jug      1 of 4  [~...]
+          Spring: 0 cups. Pours: 7, par 6.
+          Everyone is served.
+
+        You take back 1 pour.
+          thimble  1 of 6  [~.....]  can't brim again
+          jug      1 of 4  [~...]
+          Spring: 0 cups. Pours: 6, par 6.
+          Dunstan wants 1.
+
+        You take back 6 pours.
+          thimble  0 of 3  [...]   grows by 1
+          jug      0 of 4  [....]
+          Spring: 7 cups. Pours: 0, par 6.
+          Dunstan wants 1, Edith wants 5.
+
+        You draw 4 cups into the jug.
+          thimble  0 of 3  [...]   grows by 1
+          jug      4 of 4  [~~~~]
+          Spring: 3 cups. Pours: 1, par 6.
+          Dunstan wants 1, Edith wants 5.
+
+        You pour 3 cups from the jug into the thimble.
+        The thimble brims, shivers, and grows from 3 to 4 cups!
+          thimble  3 of 4  [~~~.]  grows by 1
+          jug      1 of 4  [~...]
+          Spring: 3 cups. Pours: 2, par 6.
+          Dunstan wants 1, Edith wants 5.
+
+        You draw 1 cup into the thimble.
+        The thimble brims, shivers, and grows from 4 to 5 cups!
+          thimble  4 of 5  [~~~~.]  grows by 1
+          jug      1 of 4  [~...]
+          Spring: 2 cups. Pours: 3, par 6.
+          Dunstan wants 1, Edith wants 5.
+
+        You draw 1 cup into the thimble.
+        The thimble brims, shivers, and grows from 5 to 6 cups!
+          thimble  5 of 6  [~~~~~.]  grows by 1
+          jug      1 of 4  [~...]
+          Spring: 1 cup. Pours: 4, par 6.
+          Dunstan wants 1, Edith wants 5.
+
+        Edith takes exactly 5 cups, and thanks you.
+        The thimble has stopped growing.
+        With 2 cups left it can never brim again, though it can still hold water.
+          thimble  0 of 6  [......]  can't brim again
+          jug      1 of 4  [~...]
+          Spring: 1 cup. Pours: 5, par 6.
+          Dunstan wants 1.
+
+        Dunstan takes exactly 1 cup, and thanks you.
+          thimble  0 of 6  [......]  grows by 1
+          jug      0 of 4  [....]
+          Spring: 1 cup. Pours: 6, par 6.
+          Everyone is served.
+
+        Nether Puddle is served, in 6 pours. That's par: it can't be done in fewer.
+        You leave the thimble in the square. The sparrows are bathing in it.
+        Type next to walk on, or restart to try again.
+
+        {little_dripping}
+
+        You pick up where you left off.
+          thimble  2 of 3  [~~.]  grows by 1
+          Spring: 6 cups. Pours: 2, par 7.
+          Ada wants 2, Bram wants 1, Cora wants 4.
+        Hopeless: there's enough water, but no way at all to measure it out.
+        Undo 1 pour to have a chance again, or restart.
+
+        >  1  Little Dripping  par 7   2 pours so far
+           2  Nether Puddle    par 6   served in 6
+           3  Twice Brewed     par 7
+        {later_villages}
+
+        {nether_puddle}
+
+          thimble  0 of 3  [...]   grows by 1
+          jug      0 of 4  [....]
+          Spring: 7 cups. Pours: 0, par 6.
+          Dunstan wants 1, Edith wants 5.
+        """,
+    )
+  })
+}
+
+test "a best that doesn't win, or a journal with no end, is refused" with scenarios {
+  scenarios.run(main.main, autostart: false, () => {
+    write_file(
+      "j",
+      """
+        The Growing Thimble journal
+        at 1
+        best 1: fill thimble, serve thimble to Bram
+        end
+
+        """,
+    )
+    expect run_command("--journal j", input: "fill thimble\n") == CommandResult {
+      exit_code: 2,
+      stderr: "thimble: the journal j is damaged: line 3 is wrong or missing\n",
+    }
+
+    write_file(
+      "j",
+      """
+        The Growing Thimble journal
+        at 2
+        best 1: fill thimble, serve thimble to Bram, fill thimble, serve thimble to Ada, fill thimble, fill thimble, serve thimble to Cora
+        game 2: fill jug
+
+        """,
+    )
+    expect run_command("--journal j", input: "fill thimble\n") == CommandResult {
+      exit_code: 2,
+      stderr: "thimble: the journal j is damaged: line 5 is wrong or missing\n",
+    }
+  })
+}
