@@ -1,0 +1,52 @@
+#!/bin/sh
+# Tries the built program, $PROGRAM, on real journals: a full one, a killed run's, and a pipe.
+set -eu
+
+# Wins each village by its hints, starting again for every pour. Then makes 50 pours there, to and
+# fro, except in the first village, whose lone thimble can't.
+village=0
+for other in none jug jug pail jug walnut pail jug jug pail jug mug; do
+  village=$((village + 1))
+  while advice=$(echo hint | "$PROGRAM" --journal full $village | grep '^Try: '); do
+    advice=${advice#Try: }
+    echo "${advice%%.*}" | "$PROGRAM" --journal full > out
+  done
+
+  {
+    printf 'restart\nfill thimble\n'
+    for _ in $(seq 25); do printf 'pour thimble %s\npour %s thimble\n' $other $other; done
+    echo undo
+  } | "$PROGRAM" --journal full > out
+done
+echo villages | "$PROGRAM" --journal full > out
+test "$(grep -c 'served in [0-9]*, 50 pours so far$' out)" -eq 11
+
+# The start and a reply take under two seconds together. That's counted in processor time, so that a
+# busy machine doesn't fail it. Village 10 has the slowest searches.
+for line in 'village 12' 'village 9' villages undo 'empty pail' restart; do
+  cp full j
+  "$PROGRAM" --journal j 10 < /dev/null > out
+  (ulimit -t 2; echo "$line" | "$PROGRAM" --journal j > out)
+done
+
+# A second run is refused while the first plays. Once that's killed, its last reply still stands.
+mkfifo commands replies
+"$PROGRAM" --journal killed 2 < commands > replies &
+exec 3> commands 4< replies
+echo 'fill jug' >&3
+timeout 30 grep -q 'You draw 4 cups' <&4
+status=0
+"$PROGRAM" --journal ./killed < /dev/null > out 2> errors || status=$?
+kill -KILL $!
+wait $! 2> /dev/null || true
+test "$status" -eq 2
+test ! -s out
+grep -qF 'killed is in use' errors
+"$PROGRAM" --journal killed < /dev/null > out
+grep -qF 'Pours: 1, par 6.' out
+
+# A pipe is refused, and not waited on.
+status=0
+timeout 30 "$PROGRAM" --journal commands < /dev/null > out 2> errors || status=$?
+test "$status" -eq 2
+grep -qF "can't open the journal commands" errors
