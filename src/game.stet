@@ -1,13 +1,11 @@
 // One attempt at one puzzle: each position so far, along with the best way on from it.
 import ./position { Move, Position }
-import ./solver { played, shortest_win, wins }
+import ./solver { is_lost_for_good, played, shortest_win, wins }
 
 part proofs/game
 
-// A search is slow, so a replayed game puts it off for the turns that are only known to be
-// winnable.
+// A search is slow, so a replayed game puts it off for the turns that led to a winnable one.
 type Turn { position: Position, best_route: List<Move>?, is_put_off: Bool = false }
-  claim if @is_put_off { not cannot_be_won(@position) }
   claim if @best_route is some(route) { wins(@position, route) }
   claim every moves: List<Move> {
     if wins(@position, moves) and not @is_put_off {
@@ -24,8 +22,13 @@ pub type Game { turns: List<Turn>, pub readonly moves: List<Move> }
     @turns[pours - 1].position.after(@moves[pours - 1]) == @turns[pours].position
   }
 
-  // Par and hints are always at hand.
+  // Par and the hint are always at hand, and so is the last turn that can be won.
   claim not @turns[0].is_put_off and not @turns[@moves.size].is_put_off
+  claim every at in 0..@turns.size, later in at + 1..@turns.size {
+    if @turns[at].is_put_off and not @turns[later].is_put_off {
+      any between in at + 1..=later { @turns[between].best_route is not none }
+    }
+  }
 
 pub spec fn follows(before: Position, after: Position) -> Bool {
   any move: Move { before.after(move) == after }
@@ -44,15 +47,16 @@ pub fn Game.replayed(start: Position, moves: [Move]) -> Game {
 
   var positions: List<Position> = [start]
   for at, move in moves {
+    invariant positions[0] == start and is_trail(positions, moves[..at])
+
     positions.push(positions[at].after(move) else panic("the moves can be played"))
   }
 
-  // A hopeless game stays hopeless, so a binary search finds the pour that lost it.
-  good_pours = positions[1..].partition_point(position => shortest_win(position) is not none)
+  good_pours = count_good_pours(positions, proof_only(moves))
   turns = List.filled_by(positions.size, pours => {
     if pours > good_pours {
       Turn { position: positions[pours], best_route: none }
-    } else if pours == 0 or pours == moves.size {
+    } else if pours == 0 or pours == good_pours {
       Turn(positions[pours])
     } else {
       Turn { position: positions[pours], best_route: none, is_put_off: true }
@@ -60,6 +64,31 @@ pub fn Game.replayed(start: Position, moves: [Move]) -> Game {
   })
 
   Game { turns, moves }
+}
+
+// Counts the pours after which the game could still be won. A hopeless game stays hopeless, so a
+// binary search finds the one that lost it.
+fn count_good_pours(positions: [Position], moves: ProofOnly<[Move]>) -> Int {
+  proved require is_trail(positions, moves)
+  claim 0 <= result < positions.size and (result == 0 or not cannot_be_won(positions[result]))
+  claim every pours in result + 1..positions.size { cannot_be_won(positions[pours]) }
+
+  var good = 0, lost = positions.size
+  while lost - good > 1 {
+    invariant 0 <= good < lost <= positions.size
+    invariant good == 0 or not cannot_be_won(positions[good])
+    invariant lost == positions.size or is_lost_for_good(positions[lost])
+    decreases lost - good
+
+    middle = (good + lost) / 2
+    if shortest_win(positions[middle]) is none { lost = middle } else { good = middle }
+  }
+
+  prove every pours in lost..positions.size { cannot_be_won(positions[pours]) } by {
+    stays_hopeless(positions, moves, lost, pours)
+  }
+
+  good
 }
 
 pub fn Game.start(self) -> read Position { @turns[0].position }
@@ -119,7 +148,10 @@ pub fn Game.rewind(edit self, pours: Int) {
 
   @turns.truncate(pours + 1)
   @moves.truncate(pours)
-  if @turns[pours].is_put_off { @turns[pours] = Turn(@turns[pours].position) }
+  if @turns[pours].is_put_off {
+    @turns[pours] = Turn(@turns[pours].position)
+    if @turns[pours].best_route is none { panic("a turn that led to a winnable one can be won") }
+  }
 }
 
 // The shortest way to win from here, or none if there's no way.
@@ -142,7 +174,7 @@ pub fn Game.pours_to_undo(self) -> Int? {
       and every turn in @turns[@pours() - count + 1..] { cannot_be_won(turn.position) }
   }
 
-  @pours() - try @turns.find_last_where(turn => turn.is_put_off or turn.best_route is not none)
+  @pours() - try @turns.find_last_where(turn => turn.best_route is not none)
 }
 
 pub fn Game.is_hopeless(self) -> Bool {

@@ -67,6 +67,15 @@ fn lock_and_read(name: Path) -> JournalFile {
 
 // Saves the progress, unless the journal has it already.
 pub fn JournalFile.keep(edit self, progress: Progress) {
+  claim if succeeds { @saved == progress }
+  claim if old @saved == progress {
+    io.save never called and io.remove never called
+  } else if succeeds {
+    any io.save(path, contents, durable) returned _ {
+      path == @path and contents == journal.encode(progress).bytes and durable
+    }
+  }
+
   if @saved == progress { return }
   io.save(@path, journal.encode(progress)) catch e {
     @put_back() catch _ {

@@ -2,7 +2,7 @@
 import ./commands { Command }
 import ./game { Game }
 import ./position { Move }
-import ./progress { Progress, is_win }
+import ./progress { Progress, agrees_with_its_moves, is_win }
 import ./screen
 import ./villages { Village }
 
@@ -184,6 +184,7 @@ fn Journey.make(edit self, move: Move) -> Text {
     every warning in screen.warnings(@village(), @game) { result.contains(warning) }
   }
 
+  proof agrees_with_its_moves(@number(), @game)
   village = @village()
   before = copy @game.position()
   if before.is_won() { return screen.already_won }
@@ -208,6 +209,7 @@ fn Journey.undo(edit self, pours: Int) -> Text {
 
   if @game.pours() == 0 { return "You haven't poured anything yet." }
   if pours > @game.pours() { return "You've only made {screen.pours(@game.pours())}." }
+  proof agrees_with_its_moves(@number(), @game)
   @game.rewind(@game.pours() - pours)
   @progress.record(@game)
   "You take back {screen.pours(pours)}.\n{screen.square(@village(), @game)}"

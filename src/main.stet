@@ -17,6 +17,8 @@ data Options {
 Options is cli.Cli { journal as "--journal FILE", village as "VILLAGE" }
 
 fn play(take journal: JournalFile?, village: villages.Number?) {
+  claim never uses Console except [answer]
+
   var progress = journal?.saved else Progress(1)
   if village is some(number) { progress.travel(number) }
 
@@ -29,6 +31,11 @@ fn play(take journal: JournalFile?, village: villages.Number?) {
 }
 
 fn answer(reply: Str, progress: Progress, edit journal: JournalFile?) {
+  // With a journal, nothing is printed until the progress has been kept.
+  claim before Console.print(_) {
+    old journal is none or any JournalFile.keep(_, kept) returned _ { kept == progress }
+  }
+
   if edit journal is some(file) { file.keep(progress) }
   Console.print("{reply}\n")
 }

@@ -1,8 +1,10 @@
 // All that the player has done, as moves: the best win and the game in hand in each village.
-import ./game { Game }
+import ./game { Game, can_stop_early, was_played }
 import ./position { Move, Position }
 import ./solver { played, wins }
 import ./villages
+
+part proofs/progress
 
 pub type Progress {
   pub readonly number: villages.Number,  // The village that the player is in.
@@ -30,13 +32,21 @@ pub spec fn is_win(number: villages.Number, moves: [Move]) -> Bool {
   wins(villages.numbered(number).start, moves)
 }
 
+pub spec fn stops_at_a_win(game: Game) -> Bool {
+  every pours in 0..game.pours() { not game.position_after(pours).is_won() }
+}
+
 // Returns where the moves lead, or none if they can't be played.
 fn outcome(number: villages.Number, moves: [Move]) -> Position? {
   claim (result is not none) == can_be_played(number, moves)
   claim if result is not none { result == played(villages.numbered(number).start, moves) }
 
   var position = copy villages.numbered(number).start
-  for move in moves {
+  for at, move in moves {
+    invariant can_be_played(number, moves[..at])
+    invariant played(villages.numbered(number).start, moves[..at]) == position
+
+    proof can_stop_at(number, moves, at + 1)
     if position.is_won() { return none }
     position = try position.after(move)
   }
@@ -66,8 +76,9 @@ pub fn Progress.has_won_game(self, number: villages.Number) -> Bool {
 // Makes that the game in this village, and scores it if it's won.
 pub fn Progress.record(edit self, game: Game) {
   proved require game.start() == villages.numbered(@number).start
-  proved require can_be_played(@number, game.moves)
+  proved require stops_at_a_win(game)
 
+  proof agrees_with_its_moves(@number, game)
   if game.pours() == 0 { _ = @games.swap_remove(@number) } else { @games[@number] = game.moves }
   if game.position().is_won() {
     edit best = @bests.get_or_insert(@number, game.moves)
@@ -84,6 +95,7 @@ pub fn Progress.travel(edit self, number: villages.Number) {
 // Gives a village that has no score its best win. Returns false if play couldn't have.
 pub fn Progress.restore_best(edit self, number: villages.Number, moves: List<Move>) -> Bool {
   require not @bests.has(number)
+  claim result == (can_be_played(number, moves) and is_win(number, moves))
 
   end = outcome(number, moves) else return false
   if not end.is_won() { return false }

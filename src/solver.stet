@@ -17,11 +17,17 @@ pub spec fn wins(start: Position, moves: [Move]) -> Bool {
   played(start, moves) is some(end) and end.is_won()
 }
 
+// True if no moves win, even after any others. Saying so of two lists shows that each later
+// position is hopeless too, which one list wouldn't, since a list's size is limited.
+pub spec fn is_lost_for_good(start: Position) -> Bool {
+  every first: List<Move>, rest: List<Move> { not wins(start, first + rest) }
+}
+
 // The search is breadth first, and has no limit, so none is never a guess. It ends because the
 // water is limited, and a vessel stops growing once it's bigger than all of it.
 pub fn shortest_win(start: Position) -> List<Move>? {
   claim terminates
-  claim if result is some(route) { wins(start, route) }
+  claim if result is some(route) { wins(start, route) } else { is_lost_for_good(start) }
 
   // If any moves at all win, then a route is found, and it's no longer than they are.
   claim every moves: List<Move> {
@@ -74,6 +80,10 @@ pub fn shortest_win(start: Position) -> List<Move>? {
 
   prove every moves: List<Move> { not wins(start, moves) } by {
     no_shorter_win(start, routes, moves.size + 1)
+  }
+
+  prove every first: List<Move>, rest: List<Move> { not wins(start, first + rest) } by {
+    is_reached(start, routes, (first + rest).size + 1, first + rest)
   }
 
   none
