@@ -6,8 +6,9 @@ villages. The game gives a par for each, says when a vessel has stopped growing,
 has outgrown its usefulness, and tells you as soon as a position is hopeless.
 
     stet build
-    tmp/main        # starts in the first village
-    tmp/main 2      # or in another
+    tmp/main                        # starts in the first village
+    tmp/main 2                      # or in another
+    tmp/main --journal thimble.txt  # keeps your games and scores between runs
 
 In the second village, `fill jug` and then `pour jug into thimble` gives:
 
@@ -20,7 +21,21 @@ In the second village, `fill jug` and then `pour jug into thimble` gives:
 
 The moves are `fill`, `pour`, `empty` and `serve`, and each counts as one pour. There are also
 `undo`, `restart`, `hint`, `look`, `next`, `villages`, `help` and `quit`. Words can be cut short, so
-`p j t` is the pour above. Nothing is saved.
+`p j t` is the pour above. Each village keeps its game when you walk on, unless you've won it.
+
+## The journal
+With `--journal FILE`, each change is saved before its reply, and the next run picks up where you
+stopped. Without it, no file is touched. The journal is text, so you can read your best routes:
+
+    The Growing Thimble journal
+    at 2
+    best 1: fill thimble, serve thimble to Bram, fill thimble, serve thimble to Ada, fill thimble, fill thimble, serve thimble to Cora
+    game 2: fill jug, pour jug into thimble
+    end
+
+A file that play couldn't have written is refused, with the number of its first wrong line, and is
+left as it is. That, a journal that can't be read or saved, and one that another run is playing all
+stop the program with exit status 2. An empty FILE.lock stays beside the journal, and does no harm.
 
 ## What's proved
 The proofs stop at the command that a line is read as, and at the values that are put into words.
@@ -51,36 +66,56 @@ For any line that's typed, at any point in a sitting:
 - A line that isn't understood, is refused or only asks for something leaves the game and the
   scores as they were.
 - An allowed move is made and counts as one pour. Undo and restart give back the very positions
-  that came before. A village starts afresh on each arrival from another, and `next` goes to the
-  nearest one ahead that's still thirsty.
+  that came before. `next` goes to the nearest village ahead that's still thirsty.
+- A village that was left unwon has the same moves on your return, and so the same position and the
+  same ones to undo to. One that was left won starts afresh.
+- Nothing that's done in one village changes another's game or score.
 - Asking to travel leaves the position, the pours that can be undone and the scores as they were,
   unless it leads to another village. It stays put just for `village N` in village N, and for `next`
   in the last thirsty village.
 - A score changes only on a win, and only for that village. It's the fewest pours in which the
-  player has won there, so it's never below par.
+  player has won there, so it's never below par. On a tie, the earlier route is kept.
 - The reply to a move has each notice that the move earned.
 - A line that changes the game is answered with the square as it stands afterward, and with the
   notice that it's hopeless if it is.
 - Working out the reply never goes on forever.
 
+For any journal:
+- Whatever a file holds, each game and score that comes from it is a list of moves that the rules
+  allow in that village, with none after a win, and each score's moves win. A won game is in the
+  village that you're in, and has a score that's no longer.
+- The sitting starts with just the village, scores and games that it's handed.
+- Each reply is printed by one function, which first has to save the progress that it's handed,
+  unless that's what was last read or saved. In that case it saves nothing.
+
 ## What's only tested
+- That the journal's text is spelled as above and reads back as the progress that was written, that
+  no other text is read, and which line is named. So getting the same game back after stopping is
+  tested, by stopping and starting before each line of random sittings.
+- That the loop hands over the progress as it stands after each line, and starts from the journal
+  and VILLAGE.
+- The lock, the messages, and what's in the journal after a kill, a power cut or a failing disk.
+  Those faults are simulated at each file operation, and a script kills the real program.
 - Reading a line as a command, and the loop that reads lines and prints replies.
 - Putting the answers into words and pictures, including the names and numbers in a vessel's notice
-  or the "Hopeless" one, the order of the notices, the announcement of growth, and the answer when
-  travel goes nowhere. The replies to moves are compared with a plain account of the game, on and
-  just off each village's best route, and in random games.
+  or the "Hopeless" one, the order of the notices, the announcement of growth, "You pick up where
+  you left off.", and the answer when travel goes nowhere. The replies to moves are compared with a
+  plain account of the game, on and just off each village's best route, and in random games.
 - That a reply has nothing in it besides what's due, that `look`, `hint` and `villages` speak of the
   game in hand, and that a refusal gives the right reason.
 - That each village can be won, needs its enchantment, and starts with no vessel outgrown.
 - That replies are quick. In the twelve villages, a search for par or a hint meets at most 20,000
-  positions, and each search for a warning at most 150,000.
+  positions, and each search for a warning at most 150,000. With a win and 50 pours in each
+  village that allows so many, the start and a reply take under two seconds.
 - That no line crashes the game. Indexes and sums are checked at run time, and so is that a village
-  can be won. A check that failed would stop the program, and not give a wrong answer.
+  can be won, as can each position that led to a winnable one. A check that failed would stop the
+  program, and not give a wrong answer.
 
 The solver is also compared with a plain model that pours one cup at a time.
 
 ## The code
 The rules are in src/position.stet, the search in src/solver.stet and the puzzles in
 src/villages.stet. src/game.stet keeps one attempt's history, and src/outgrowing.stet decides the
-warnings. src/journey.stet answers each line, and src/screen.stet has the wording. The longer proofs
-are in src/proofs/.
+warnings. src/journey.stet answers each line, and src/screen.stet has the wording. src/progress.stet
+holds every village's game and score, src/journal.stet turns that into text and back, and
+src/journal_file.stet locks and saves the file. The longer proofs are in src/proofs/.
