@@ -47,8 +47,6 @@ pub fn Game.replayed(start: Position, moves: [Move]) -> Game {
 
   var positions: List<Position> = [start]
   for at, move in moves {
-    invariant positions[0] == start and is_trail(positions, moves[..at])
-
     positions.push(positions[at].after(move) else panic("the moves can be played"))
   }
 
@@ -75,7 +73,7 @@ fn count_good_pours(positions: [Position], moves: ProofOnly<[Move]>) -> Int {
 
   var good = 0, lost = positions.size
   while lost - good > 1 {
-    invariant 0 <= good < lost <= positions.size
+    // The pour that lost the game, if any did, is after `good` and no later than `lost`.
     invariant good == 0 or not cannot_be_won(positions[good])
     invariant lost == positions.size or is_lost_for_good(positions[lost])
     decreases lost - good

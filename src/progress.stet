@@ -1,5 +1,5 @@
 // All that the player has done, as moves: the best win and the game in hand in each village.
-import ./game { Game, can_stop_early, was_played }
+import ./game { Game, was_played }
 import ./position { Move, Position }
 import ./solver { played, wins }
 import ./villages
@@ -43,9 +43,6 @@ fn outcome(number: villages.Number, moves: [Move]) -> Position? {
 
   var position = copy villages.numbered(number).start
   for at, move in moves {
-    invariant can_be_played(number, moves[..at])
-    invariant played(villages.numbered(number).start, moves[..at]) == position
-
     proof can_stop_at(number, moves, at + 1)
     if position.is_won() { return none }
     position = try position.after(move)

@@ -6,10 +6,7 @@ pub proof fn was_played(game: Game, pours: Int) {
   require 0 <= pours <= game.pours()
   claim played(game.start(), game.moves[..pours]) == game.position_after(pours)
 
-  if pours > 0 {
-    was_played(game, pours - 1)
-    prove game.moves[..pours][..pours - 1] == game.moves[..pours - 1]
-  }
+  if pours > 0 { was_played(game, pours - 1) }
 }
 
 // So a game that's replayed has the same position, and the same ones to undo to.
@@ -19,18 +16,6 @@ pub proof fn moves_decide_positions(first: Game, second: Game, pours: Int) {
 
   was_played(first, pours)
   was_played(second, pours)
-}
-
-pub proof fn can_stop_early(start: Position, moves: [Move], pours: Int) {
-  require played(start, moves) is not none, 0 <= pours <= moves.size
-  claim played(start, moves[..pours]) is not none
-
-  if pours < moves.size {
-    can_stop_early(start, moves[..moves.size - 1], pours)
-    prove moves[..moves.size - 1][..pours] == moves[..pours]
-  } else {
-    prove moves[..pours] == moves
-  }
 }
 
 spec fn is_trail(positions: [Position], moves: [Move]) -> Bool {
@@ -45,7 +30,6 @@ proof fn stays_hopeless(positions: [Position], moves: [Move], earlier: Int, late
   claim every rest: List<Move> { not wins(positions[later], rest) } by {
     leads_on(positions, moves, earlier, later)
     goes_on_from(positions[earlier], moves[earlier..later], positions[later], rest)
-    prove not wins(positions[earlier], moves[earlier..later] + rest)
   }
 }
 
@@ -54,18 +38,12 @@ proof fn leads_on(positions: [Position], moves: [Move], earlier: Int, later: Int
   claim played(positions[earlier], moves[earlier..later]) == positions[later]
   decreases later - earlier
 
-  if earlier < later {
-    leads_on(positions, moves, earlier, later - 1)
-    prove moves[earlier..later][..later - 1 - earlier] == moves[earlier..later - 1]
-  }
+  if earlier < later { leads_on(positions, moves, earlier, later - 1) }
 }
 
 proof fn goes_on_from(before: Position, first: [Move], after: Position, rest: [Move]) {
   require played(before, first) == after
   claim played(before, first + rest) == played(after, rest)
 
-  if rest.size > 0 {
-    goes_on_from(before, first, after, rest[..rest.size - 1])
-    prove (first + rest)[..first.size + rest.size - 1] == first + rest[..rest.size - 1]
-  }
+  if rest.size > 0 { goes_on_from(before, first, after, rest[..rest.size - 1]) }
 }

@@ -4,10 +4,6 @@ part of progress
 proof fn can_stop_at(number: villages.Number, moves: [Move], pours: Int) {
   require 0 <= pours <= moves.size
   claim if can_be_played(number, moves) { can_be_played(number, moves[..pours]) }
-
-  if can_be_played(number, moves) {
-    can_stop_early(villages.numbered(number).start, moves, pours)
-  }
 }
 
 pub proof fn agrees_with_its_moves(number: villages.Number, game: Game) {
