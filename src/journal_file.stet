@@ -77,8 +77,9 @@ pub fn JournalFile.keep(edit self, progress: Progress) {
   }
 
   if @saved == progress { return }
-  io.save(@path, journal.encode(progress)) catch e {
-    @put_back() catch _ {
+  text = journal.encode(progress)
+  io.save(@path, text) catch e {
+    @put_back(text) catch _ {
       fail Trouble { name: @name, problem: :cannot_put_back(e.reason) }
     }
 
@@ -89,9 +90,8 @@ pub fn JournalFile.keep(edit self, progress: Progress) {
 }
 
 // A save can fail at its last sync, when the new file has already taken the journal's place.
-fn JournalFile.put_back(self) {
-  saved = @saved else return io.remove(@path)
-  text = journal.encode(saved)
+fn JournalFile.put_back(self, unsaved: Str) {
   contents = io.read(@path) catch io.Error { reason: :missing, .. } { return }
-  if contents != text.bytes { io.save(@path, text) }
+  if contents != unsaved.bytes { return }
+  if @saved is some(progress) { io.save(@path, journal.encode(progress)) } else { io.remove(@path) }
 }

@@ -217,3 +217,16 @@ test "a save that fails after it has replaced the journal is put back" with scen
     expect read_file("j") == before
   })
 }
+
+test "a failed save leaves alone a file that it didn't write" with scenarios {
+  with_game(() => {
+    process = start_playing("--journal j 2")
+    write_file("j", "edited by hand")
+    simulate(replay: "error(Disk.sync_yielding, 1, failed(other))", () => {
+      process.type_text("fill jug\n")
+      _ = process.wait_for_exit(1m)
+    })
+
+    expect process.exit_code() == 2 and read_file("j") == "edited by hand"
+  })
+}
