@@ -18,6 +18,7 @@ Options is cli.Cli { journal as "--journal FILE", village as "VILLAGE" }
 
 fn play(take journal: JournalFile?, village: villages.Number?) {
   claim never uses Console except [answer]
+  claim never uses Stdout except [answer]
 
   var progress = journal?.saved else Progress(1)
   if village is some(number) { progress.travel(number) }
