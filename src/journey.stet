@@ -204,6 +204,14 @@ fn Journey.make(edit self, move: Move) -> Text {
 }
 
 fn Journey.undo(edit self, pours: Int) -> Text {
+  proved require pours > 0 or pours == @game.pours()
+  spec was = old self
+  claim if pours == 0 or pours > was.game.pours() {
+    identical(self, was)
+  } else {
+    is_rewound(was.game, pours, @game) and @progress.bests == was.progress.bests
+  }
+
   claim @game.pours() <= (old self).game.pours()
   claim if @game != (old self).game { @is_shown_in(result) }
 
@@ -245,6 +253,7 @@ spec fn Journey.steps_to(self, number: villages.Number) -> Int {
 
 fn Journey.visit(edit self, number: villages.Number) -> Text {
   proved require number != @number()
+  claim keeps_unwon_games(old self, self)
   claim @is_shown_in(result)
 
   @progress.travel(number)
