@@ -1,7 +1,9 @@
 # Notes
 
 ## Open questions
-None.
+- Should a line of several moves give the notices about vessels? The ticket on commas asks only for
+  the lines that tell what each move did, but rule 8 says that I'm told on the very move. For now
+  rule 8 stands, and each notice follows the move that earned it.
 
 ## Rules that must always hold
 1. No cup of water appears or vanishes, even when a vessel grows.
@@ -24,6 +26,8 @@ None.
     undo. No change that I've had a reply to is lost, even if the program is killed.
 15. No file can give me a position or a score that legal moves don't reach.
 16. What I do in one village never changes another's unwon game or score.
+17. An accepted line of moves leaves the same position, pours to undo, score and journal as those
+    moves typed one by one.
 
 ## Other rules
 - Every move counts toward par: a fill, a pour, an emptying and a serving are one pour each.
@@ -31,6 +35,16 @@ None.
 - "into" or "to" may stand between a move's two names, where it can be cut short or left out. "serve
   to Dunstan" works too, but "serve t Dunstan" names the thimble. A move that has either word
   anywhere else is refused. "the" is ignored wherever it stands, if it's spelled in full.
+- Commas separate moves, which are made from left to right. A serving with one name goes by the water
+  as it stands at that point in the line. The reply tells what each move did, with any notices that
+  it earned, and then has the square once, and the victory if there's one.
+- A line of moves is made whole or not at all. The reply to a refused one is "Move 2: " and the usual
+  message, for the first part that isn't understood or can't be made. A move after the winning one
+  can't be made, so that line wins nothing.
+- A part that begins with any other command gets "Only moves can share a line.", even if the rest of
+  it is wrong too, as in "village 13".
+- A part that's blank, or has only "the", is skipped and isn't numbered. A line with one part or none
+  left is answered as it would be without its commas.
 - The spring is a source like any other. If it runs dry during a fill, the vessel keeps what it got.
 - A vessel grows after the pour has stopped, so that pour doesn't run on into the new room. Topping
   it up afterward is another brimming.
