@@ -184,18 +184,25 @@ fn Journey.make(edit self, move: Move) -> Text {
     every warning in screen.warnings(@village(), @game) { result.contains(warning) }
   }
 
+  if screen.objection(@village(), @game.position(), move) is some(message) { return message }
+  @play([move])
+}
+
+// Makes moves that are known to be allowed. Tells of each in turn, and then shows the square.
+fn Journey.play(edit self, moves: [Move]) -> Text {
   proof agrees_with_its_moves(@number(), @game)
   village = @village()
-  before = copy @game.position()
-  if before.is_won() { return screen.already_won }
-  @game.make(move) catch reason { return screen.refusal(village, before, reason) }
-  @progress.record(@game)
+  var parts = List<Text>()
+  for move in moves {
+    before = copy @game.position()
+    @game.make(move) catch _ { panic("each move is allowed") }
+    parts.push(screen.narration(village, move, before, @game.position()))
+    parts.append(screen.warnings(village, @game))
+  }
 
-  after = @game.position()
-  var parts: List<Text> = [screen.narration(village, move, before, after)]
-  parts.append(screen.warnings(village, @game))
+  @progress.record(@game)
   parts.push(screen.square(village, @game))
-  if after.is_won() {
+  if @game.position().is_won() {
     parts.push("\n{screen.victory(village, @game)}\n{screen.way_onward(@progress)}")
   }
 

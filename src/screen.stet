@@ -186,7 +186,13 @@ fn outgrown(name: Str, position: Position) -> Text {
   "Warning: the {name} has outgrown its usefulness."
 }
 
-pub fn refusal(village: Village, position: Position, reason: Refusal) -> Text {
+// Says why the move can't be made, or returns none if it can.
+pub fn objection(village: Village, position: Position, move: Move) -> Text? {
+  if position.is_won() { return already_won }
+  refusal(village, position, try position.refusal(move))
+}
+
+fn refusal(village: Village, position: Position, reason: Refusal) -> Text {
   match reason {
     :not_here => panic("a command only names the village's own vessels and villagers")
     :spring_is_dry => "The spring is dry."
