@@ -6,6 +6,7 @@ pub type Count = Int where it >= 1
 
 pub type Command =
   | make(Move)
+  | make_several(parts: List<Text>)  // What each part means depends on the moves before it.
   | undo(pours: Count)
   | restart
   | hint
@@ -38,12 +39,44 @@ pub table Verb | usage: Str                 | purpose: Str {
 // Whether a move is allowed is left to the rules. The position only fills in a serving's other
 // half.
 pub fn parse(line: Str, village: Village, position: Position) -> Command {
-  // Only "the" can be dropped. Where "into" or "to" stands says which way the water goes.
-  words: List<Text> = line.lower_ascii().words().map(word => "{word}").filter(word => word != "the")
-  first = words.first() else return :look
-  verb = Verb.all.first_where(known => known.name.starts_with(first))
-    else fail Misunderstood { message: "I don't know that command. Type help for the list." }
+  parts = parts_of(line)
+  if parts.size > 1 { return :make_several(parts) }
+  parse_part(parts.first() else "", village, position)
+}
 
+// Reads one of a line's several parts.
+pub fn parse_move(text: Str, village: Village, position: Position) -> Move {
+  // The verb comes first, since there's no use in correcting a command that can't be joined.
+  if words_of(text).first() is some(first)
+      and verb_named(first) is :fill | :pour | :empty | :serve
+      and parse_part(text, village, position) is :make(move) {
+    return move
+  }
+
+  fail Misunderstood { message: "Only moves can share a line." }
+}
+
+// What stands between the commas, apart from any blanks.
+fn parts_of(line: Str) -> List<Text> {
+  line.split(',').filter(text => text.words().any(is_meaningful)).map(text => "{text}")
+}
+
+fn words_of(text: Str) -> List<Text> {
+  text.words().filter(is_meaningful).map(word => word.lower_ascii())
+}
+
+// Only "the" can be dropped. Where "into" or "to" stands says which way the water goes.
+fn is_meaningful(word: Str) -> Bool { not word.equals_no_case_ascii("the") }
+
+fn verb_named(word: Str) -> Verb {
+  Verb.all.first_where(known => known.name.starts_with(word))
+    else fail Misunderstood { message: "I don't know that command. Type help for the list." }
+}
+
+fn parse_part(text: Str, village: Village, position: Position) -> Command {
+  words = words_of(text)
+  first = words.first() else return :look
+  verb = verb_named(first)
   match (verb, words[1..]) {
     (:fill, [name]) => :make(:fill(vessel_named(name, village)))
     (:pour, names) if both_ends(names) is some((source, receiver)) =>

@@ -3,6 +3,7 @@ import ./commands { Command }
 import ./game { Game }
 import ./position { Move }
 import ./progress { Progress, agrees_with_its_moves, is_win }
+import ./route
 import ./screen
 import ./villages { Village }
 
@@ -77,6 +78,7 @@ pub fn Journey.respond(edit self, line: Str) -> Text {
   command = commands.parse(line, @village(), @game.position()) catch e { return e.message }
   match command {
     :make(move) => @make(move)
+    :make_several(parts) => @make_several(parts)
     :undo(pours) => @undo(pours)
     :restart => @undo(@game.pours())
     :hint => screen.hint(@village(), @game)
@@ -101,6 +103,7 @@ spec fn Journey.is_shown_in(self, reply: Str) -> Bool {
 spec fn Journey.is_unmoved_by(self, command: Command) -> Bool {
   match command {
     :make(move) => @game.position().is_won() or @game.position().refusal(move) is not none
+    :make_several(parts) => route.read(parts, @village(), @game.position()) fails
     :undo(pours) => pours > @game.pours()
     :restart => @game.pours() == 0
     :hint | :look | :list_villages | :help => true
@@ -119,7 +122,7 @@ spec fn Journey.is_in_last_thirsty_village(self) -> Bool {
 spec fn is_obeyed(was: Journey, command: Command, now: Journey) -> Bool {
   now.is_over == (was.is_over or command is :quit)
     and (command is :next | :visit(_) or now.number() == was.number())
-    and if command is :make(_) and now.game.position().is_won() {
+    and if command is :make(_) | :make_several(_) and now.game.position().is_won() {
       is_scored(was, now)
     } else {
       now.progress.bests == was.progress.bests
@@ -128,6 +131,9 @@ spec fn is_obeyed(was: Journey, command: Command, now: Journey) -> Bool {
       :make(move) => was.game.position().after(move) == now.game.position()
         and now.game.moves == was.game.moves + [move]
         and is_rewound(now.game, 1, was.game)
+      :make_several(parts) => route.read(parts, was.village(), was.game.position()) returns moves
+        and now.game.moves == was.game.moves + moves
+        and is_rewound(now.game, parts.size, was.game)
       :undo(pours) => is_rewound(was.game, pours, now.game)
       :restart => is_rewound(was.game, was.game.pours(), now.game)
       :next => now.number() == was.next_village() and keeps_unwon_games(was, now)
@@ -186,6 +192,14 @@ fn Journey.make(edit self, move: Move) -> Text {
 
   if screen.objection(@village(), @game.position(), move) is some(message) { return message }
   @play([move])
+}
+
+fn Journey.make_several(edit self, parts: [Text]) -> Text {
+  moves = route.read(parts, @village(), @game.position()) catch e {
+    return "Move {e.number}: {e.message}"
+  }
+
+  @play(moves)
 }
 
 // Makes moves that are known to be allowed. Tells of each in turn, and then shows the square.

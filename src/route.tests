@@ -1,0 +1,166 @@
+// Lines with commas in them, as the player types them.
+import ./journal
+import ./journey { Journey }
+
+// Types the lines, and returns the reply to the last one.
+fn reply(number: villages.Number, lines: [Text]) -> Text {
+  var journey = Journey(number), last = ""
+  for line in lines { last = journey.respond(line) }
+  last
+}
+
+// Returns the reply to a line that has to change nothing.
+fn refusal(number: villages.Number, line: Str, earlier: Str = "") -> Text {
+  var journey = Journey(number)
+  _ = journey.respond(earlier)
+  before = copy journey
+  said = journey.respond(line)
+  expect journey == before
+  said
+}
+
+const first_win = "f t, s t, f t, s t, f t, f t, s t"
+
+test "each move is told, and then the square is drawn once" {
+  line = each("fill jug, pour jug into thimble", "f j,p j t", " ,F J ,\t, the,p j t,,")
+  expect reply(2, [line]) == "You draw 4 cups into the jug.\n{reply(2, ["f j", "p j t"])}"
+}
+
+test "undo takes back only the last move of a line" {
+  expect reply(2, ["f j, p j t", "undo"]) == reply(2, ["f j", "p j t", "undo"])
+}
+
+test "a serving with one name goes by the water at that point in the line" {
+  expect reply(2, ["f j, p j t, s Dunstan, f t, f t, s t"]).contains("is served, in 6 pours.")
+  expect refusal(2, "e j, s Dunstan", earlier: "f j, p j t")
+    == "Move 2: Dunstan wants exactly 1 cup, and no vessel holds that."
+}
+
+test "a line with a bad move makes none of them, and names the first" {
+  expect refusal(2, "f j, p j t, p j j, dance") == "Move 3: You can't pour a vessel into itself."
+  expect refusal(2, "f j, f j, undo") == "Move 2: The jug is already full."
+  expect refusal(2, "f j, dance, f j")
+    == "Move 2: I don't know that command. Type help for the list."
+  expect refusal(2, ",f j,, the ,fill, jug") == "Move 2: Say it like this: fill VESSEL"
+}
+
+test "a move after the win refuses the line, win and all" {
+  expect refusal(1, "{first_win}, f t") == "Move 8: {screen.already_won}"
+  expect refusal(1, "f t, e t", earlier: first_win) == "Move 1: {screen.already_won}"
+  expect refusal(1, "{first_win}, next") == "Move 8: Only moves can share a line."
+}
+
+test "no other command can share a line, whether or not it's well formed" {
+  other = each(
+    "undo",
+    "undo 2",
+    "undo all",
+    "restart",
+    "look",
+    "next",
+    "villages",
+    "village 3",
+    "village 13",
+    "help",
+    "help me",
+    "hint",
+    "quit",
+    "q now",
+  )
+  expect refusal(2, "f j, {other}") == "Move 2: Only moves can share a line."
+  expect refusal(2, "{other}, f j") == "Move 1: Only moves can share a line."
+}
+
+test "a line with one part or none is answered as it is without its commas" {
+  line = each("", "the", "undo", "f t", "f j", "dance", "village 13", "next", "quit")
+  var plain = Journey(2)
+  _ = plain.respond("f j")
+  var with_commas = copy plain
+  expect with_commas.respond(each("{line},", ",{line}", " , ,{line},, ")) == plain.respond(line)
+  expect with_commas == plain
+}
+
+test "a notice follows the move that earned it, even in the middle of a line" {
+  expect reply(1, ["f t, f t, s t"]) == """
+    You draw 1 cup into the thimble.
+    The thimble brims, shivers, and grows from 1 to 2 cups!
+    You draw 1 cup into the thimble.
+    The thimble brims, shivers, and grows from 2 to 3 cups!
+    Warning: the thimble has outgrown its usefulness.
+    If only it could shrink back to 1 cup, you could still serve everyone.
+    That would put 1 cup back in the spring.
+    Ada takes exactly 2 cups, and thanks you.
+      thimble  0 of 3  [...]  grows by 1
+      Spring: 6 cups. Pours: 3, par 7.
+      Bram wants 1, Cora wants 4.
+    Hopeless: there's enough water, but no way at all to measure it out.
+    Undo 2 pours to have a chance again, or restart.
+    """
+  expect reply(2, ["f j, p j t, f t, f t, s Edith, s Dunstan"]).contains("""
+    Edith takes exactly 5 cups, and thanks you.
+    The thimble has stopped growing.
+    With 2 cups left it can never brim again, though it can still hold water.
+    Dunstan takes exactly 1 cup, and thanks you.
+    """)
+}
+
+type EarlyVillage = Int where 1 <= it <= 9  // These have the quickest searches.
+type Choice = Int where 0 <= it <= 23
+type Step = hinted | rest_of_win | allowed(Choice) | any_move(Choice) | serve_by_name(Choice)
+type Line = List<Step> where 2 <= it.size <= 5
+type Lines = List<Line> where it.size <= 5
+
+// What to type for that step, as the game now stands.
+fn parts_for(step: Step, journey: Journey) -> List<Text> {
+  village = villages.numbered(journey.progress.number)
+  game = journey.progress.game_in_hand()
+  moves = village.start.candidate_moves()
+  allowed = moves.filter(move => game.position().refusal(move) is none)
+  best = copy game.best_route() else []
+  names = village.vessel_names + village.villager_names
+  chosen: List<Move> = match step {
+    :hinted if best.size > 0 => [best[0]]
+    :rest_of_win if best.size > 0 => best
+    :allowed(choice) if allowed.size > 0 => [allowed[choice % allowed.size]]
+    :any_move(choice) => [moves[choice % moves.size]]
+    :serve_by_name(choice) => return ["serve {names[choice % names.size]}"]
+    else => [moves[0]]
+  }
+
+  chosen.map(move => commands.spelling(move, village))
+}
+
+test "a line does just what its moves do one by one, or else nothing" (
+  number: EarlyVillage,
+  lines: Lines,
+) {
+  set_time_limit(120s)
+  var joined = Journey(number)
+  for steps in lines {
+    var single = copy joined, parts = List<Text>(), story = "", ending = ""
+    var first_refusal: Text? = none
+    for step in steps {
+      for words in parts_for(step, single) {
+        parts.push(words)
+        pours = single.progress.moves_in(number).size
+        said = single.respond(words)
+        if single.progress.moves_in(number).size == pours {
+          first_refusal = first_refusal else "Move {parts.size}: {said}"
+        } else {
+          square_at = said.find_bytes("  thimble  ") else panic("a move's reply has the square")
+          story += said[..square_at]
+          ending = said[square_at..]
+        }
+      }
+    }
+
+    before = copy joined
+    said = joined.respond(parts.join(", "))
+    if first_refusal is some(message) {
+      expect said == message and joined == before
+    } else {
+      expect said == story + ending and joined == single
+      expect journal.encode(joined.progress) == journal.encode(single.progress)
+    }
+  }
+}
