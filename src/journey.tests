@@ -78,9 +78,12 @@ test "help has a line for each command" {
     .any(line => line.starts_with("  {verb.usage}  ") and line.ends_with(verb.purpose))
 }
 
-test "help ends by saying how to keep a journal" {
-  expect reply(1, "help")
-    .ends_with("the jug.\nTo keep your progress, start the game with --journal FILE.")
+test "help ends by saying how to join moves, and how to keep a journal" {
+  expect reply(1, "help").ends_with("""
+    the jug.
+    Commas join moves: "f j, p j t" fills the jug, then pours it into the thimble.
+    To keep your progress, start the game with --journal FILE.
+    """)
 }
 
 test "undo and restart turn back the water, the growth and the count" {

@@ -96,6 +96,16 @@ test "a line that changes nothing writes nothing, and nor does starting again" w
   })
 }
 
+test "a refused line of moves writes nothing, even if its first moves win" with scenarios {
+  with_game(() => {
+    _ = run_command("--journal j 2", input: "fill jug\n")
+    before = disk_changes()
+    run = run_command("--journal j", input: "p j t, f t, f t, s t, s j, f j\n")
+    expect run.stdout.ends_with("Move 6: Everyone here has been served. Type next to walk on.\n\n")
+    expect disk_changes() == before
+  })
+}
+
 test "a damaged journal is refused, and left as it is" with scenarios {
   with_game(() => {
     (contents, line) = each(("", 1), (page("at 2\ngame 2: empty jug"), 3))
@@ -125,7 +135,7 @@ test "a change that can't be saved gets no reply" with scenarios {
     say(process, "fill jug")
     shown = process.stdout()
     main_host().edit_disk((edit disk) => disk.free_bytes = 0)
-    process.type_text("{each("fill thimble", "undo", "next")}\nlook\n")
+    process.type_text("{each("fill thimble", "p j t, f t", "undo", "next")}\nlook\n")
     expect process.wait_for_exit(1m) == 2 and process.stdout() == shown
     expect process.stderr().starts_with("thimble: can't save the journal j: ")
     expect run_command("--journal j 3") == CommandResult { exit_code: 2, stderr: process.stderr() }

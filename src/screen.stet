@@ -26,6 +26,7 @@ pub fn help() -> Text {
     {unicode.format_table(rows, []).trim_end()}
 
     Words can be cut short: "p t j" pours the thimble into the jug.
+    Commas join moves: "f j, p j t" fills the jug, then pours it into the thimble.
     To keep your progress, start the game with --journal FILE.
     """
 }

@@ -39,10 +39,14 @@ const later_villages = """
   Type village and a number to go there.
   """
 
+fn expect_replies(arguments: Str, lines: [Str], replies: Str) {
+  expect run_command(arguments, input: "{lines.join("\n")}\n")
+    == CommandResult { stdout: "{welcome}\n\n{replies}\n\n" }
+}
+
 // The lines to type are separated by commas.
 fn expect_sitting(arguments: Str, lines: Str, replies: Str) {
-  expect run_command(arguments, input: "{lines.replace(", ", "\n")}\n")
-    == CommandResult { stdout: "{welcome}\n\n{replies}\n\n" }
+  expect_replies(arguments, lines.split_text(", ").list(), replies)
 }
 
 test "each village keeps its game, with no journal" with scenarios {
@@ -407,5 +411,253 @@ test "a best that doesn't win, or a journal with no end, is refused" with scenar
       exit_code: 2,
       stderr: "thimble: the journal j is damaged: line 5 is wrong or missing\n",
     }
+  })
+}
+
+test "two moves share a line, and undo takes back one" with scenarios {
+  scenarios.run(main.main, autostart: false, () => {
+    expect_replies("2", ["fill jug, pour jug into thimble", "undo"], """
+      {nether_puddle}
+
+        thimble  0 of 3  [...]   grows by 1
+        jug      0 of 4  [....]
+        Spring: 7 cups. Pours: 0, par 6.
+        Dunstan wants 1, Edith wants 5.
+
+      You draw 4 cups into the jug.
+      You pour 3 cups from the jug into the thimble.
+      The thimble brims, shivers, and grows from 3 to 4 cups!
+        thimble  3 of 4  [~~~.]  grows by 1
+        jug      1 of 4  [~...]
+        Spring: 3 cups. Pours: 2, par 6.
+        Dunstan wants 1, Edith wants 5.
+
+      You take back 1 pour.
+        thimble  0 of 3  [...]   grows by 1
+        jug      4 of 4  [~~~~]
+        Spring: 3 cups. Pours: 1, par 6.
+        Dunstan wants 1, Edith wants 5.
+      """)
+  })
+}
+
+test "a village is won in two lines" with scenarios {
+  scenarios.run(main.main, autostart: false, () => {
+    expect_replies("", ["f t,s Bram,f t , s t", "hint", "f t, f t, serve to Cora", "villages"], """
+      {little_dripping}
+
+        thimble  0 of 1  [.]  grows by 1
+        Spring: 8 cups. Pours: 0, par 7.
+        Ada wants 2, Bram wants 1, Cora wants 4.
+
+      You draw 1 cup into the thimble.
+      The thimble brims, shivers, and grows from 1 to 2 cups!
+      Bram takes exactly 1 cup, and thanks you.
+      You draw 2 cups into the thimble.
+      The thimble brims, shivers, and grows from 2 to 3 cups!
+      Ada takes exactly 2 cups, and thanks you.
+        thimble  0 of 3  [...]  grows by 1
+        Spring: 5 cups. Pours: 4, par 7.
+        Cora wants 4.
+
+      Try: fill thimble. You can finish in 3 pours from here.
+
+      You draw 3 cups into the thimble.
+      The thimble brims, shivers, and grows from 3 to 4 cups!
+      You draw 1 cup into the thimble.
+      The thimble brims, shivers, and grows from 4 to 5 cups!
+      Cora takes exactly 4 cups, and thanks you.
+        thimble  0 of 5  [.....]  grows by 1
+        Spring: 1 cup. Pours: 7, par 7.
+        Everyone is served.
+
+      Little Dripping is served, in 7 pours. That's par: it can't be done in fewer.
+      You leave the thimble in the square. It could pass for a teapot now.
+      Type next to walk on, or restart to try again.
+
+      >  1  Little Dripping  par 7   served in 7
+         2  Nether Puddle    par 6
+         3  Twice Brewed     par 7
+      {later_villages}
+      """)
+  })
+}
+
+test "a refused line names its first bad move" with scenarios {
+  scenarios.run(main.main, autostart: false, () => {
+    expect_replies(
+      "2",
+      [
+        "pour jug into thimble, fill jug",
+        "dance, fill jug",
+        ", fill bucket, fill jug",
+        "next, fill jug",
+        "quit, fill jug",
+        "look",
+      ],
+      """
+        {nether_puddle}
+
+          thimble  0 of 3  [...]   grows by 1
+          jug      0 of 4  [....]
+          Spring: 7 cups. Pours: 0, par 6.
+          Dunstan wants 1, Edith wants 5.
+
+        Move 1: The jug is empty.
+
+        Move 1: I don't know that command. Type help for the list.
+
+        Move 1: Name a vessel there: thimble, jug.
+
+        Move 1: Only moves can share a line.
+
+        Move 1: Only moves can share a line.
+
+          thimble  0 of 3  [...]   grows by 1
+          jug      0 of 4  [....]
+          Spring: 7 cups. Pours: 0, par 6.
+          Dunstan wants 1, Edith wants 5.
+        """,
+    )
+  })
+}
+
+test "blank parts are skipped, and help tells of commas" with scenarios {
+  scenarios.run(main.main, autostart: false, () => {
+    expect_replies(
+      "3",
+      [", fill jug,, pour jug into thimble,", "undo,", " , ,", "serve jug to Fern,", "help"],
+      """
+        {twice_brewed}
+
+          thimble  0 of 3  [...]      grows by 2
+          jug      0 of 7  [.......]
+          Spring: 15 cups. Pours: 0, par 7.
+          Fern wants 5, Giles wants 8.
+
+        You draw 7 cups into the jug.
+        You pour 3 cups from the jug into the thimble.
+        The thimble brims, shivers, and grows from 3 to 5 cups!
+          thimble  3 of 5  [~~~..]    grows by 2
+          jug      4 of 7  [~~~~...]
+          Spring: 8 cups. Pours: 2, par 7.
+          Fern wants 5, Giles wants 8.
+
+        You take back 1 pour.
+          thimble  0 of 3  [...]      grows by 2
+          jug      7 of 7  [~~~~~~~]
+          Spring: 8 cups. Pours: 1, par 7.
+          Fern wants 5, Giles wants 8.
+
+          thimble  0 of 3  [...]      grows by 2
+          jug      7 of 7  [~~~~~~~]
+          Spring: 8 cups. Pours: 1, par 7.
+          Fern wants 5, Giles wants 8.
+
+        Fern wants exactly 5 cups, and the jug holds 7.
+
+        Serve each villager an exact amount, in any order. The spring is never refilled.
+        An enchanted vessel grows each time it's filled to the brim, and never shrinks.
+        Every fill, pour, emptying and serving counts as one pour. Par is the fewest.
+
+          fill VESSEL               fill it from the spring
+          pour VESSEL into VESSEL   pour until one is empty or the other is full
+          empty VESSEL              tip it out on the ground, for good
+          serve VESSEL to VILLAGER  hand over an exact amount (one name will do)
+          undo [NUMBER]             take back the last pour, or several
+          restart                   take back all of them
+          look                      show the square again
+          next                      walk on to the next village
+          village [NUMBER]          list the villages, or go to one
+          help                      show this
+          hint                      show the best pour from here
+          quit                      leave the game
+
+        Words can be cut short: "p t j" pours the thimble into the jug.
+        Commas join moves: "f j, p j t" fills the jug, then pours it into the thimble.
+        To keep your progress, start the game with --journal FILE.
+        """,
+    )
+  })
+}
+
+test "a pasted route is scored and kept in the journal" with scenarios {
+  scenarios.run(main.main, autostart: false, () => {
+    expect_replies(
+      "--journal j",
+      [
+        "fill thimble, serve thimble to Bram, fill thimble, serve thimble to Ada, fill thimble, fill thimble, serve thimble to Cora",
+        "next",
+        "fill jug, pour jug into thimble",
+      ],
+      """
+        {little_dripping}
+
+          thimble  0 of 1  [.]  grows by 1
+          Spring: 8 cups. Pours: 0, par 7.
+          Ada wants 2, Bram wants 1, Cora wants 4.
+
+        You draw 1 cup into the thimble.
+        The thimble brims, shivers, and grows from 1 to 2 cups!
+        Bram takes exactly 1 cup, and thanks you.
+        You draw 2 cups into the thimble.
+        The thimble brims, shivers, and grows from 2 to 3 cups!
+        Ada takes exactly 2 cups, and thanks you.
+        You draw 3 cups into the thimble.
+        The thimble brims, shivers, and grows from 3 to 4 cups!
+        You draw 1 cup into the thimble.
+        The thimble brims, shivers, and grows from 4 to 5 cups!
+        Cora takes exactly 4 cups, and thanks you.
+          thimble  0 of 5  [.....]  grows by 1
+          Spring: 1 cup. Pours: 7, par 7.
+          Everyone is served.
+
+        Little Dripping is served, in 7 pours. That's par: it can't be done in fewer.
+        You leave the thimble in the square. It could pass for a teapot now.
+        Type next to walk on, or restart to try again.
+
+        {nether_puddle}
+
+          thimble  0 of 3  [...]   grows by 1
+          jug      0 of 4  [....]
+          Spring: 7 cups. Pours: 0, par 6.
+          Dunstan wants 1, Edith wants 5.
+
+        You draw 4 cups into the jug.
+        You pour 3 cups from the jug into the thimble.
+        The thimble brims, shivers, and grows from 3 to 4 cups!
+          thimble  3 of 4  [~~~.]  grows by 1
+          jug      1 of 4  [~...]
+          Spring: 3 cups. Pours: 2, par 6.
+          Dunstan wants 1, Edith wants 5.
+        """,
+    )
+
+    expect_replies("--journal j", ["undo", "village 1", "villages"], """
+      {nether_puddle}
+
+      You pick up where you left off.
+        thimble  3 of 4  [~~~.]  grows by 1
+        jug      1 of 4  [~...]
+        Spring: 3 cups. Pours: 2, par 6.
+        Dunstan wants 1, Edith wants 5.
+
+      You take back 1 pour.
+        thimble  0 of 3  [...]   grows by 1
+        jug      4 of 4  [~~~~]
+        Spring: 3 cups. Pours: 1, par 6.
+        Dunstan wants 1, Edith wants 5.
+
+      {little_dripping}
+
+        thimble  0 of 1  [.]  grows by 1
+        Spring: 8 cups. Pours: 0, par 7.
+        Ada wants 2, Bram wants 1, Cora wants 4.
+
+      >  1  Little Dripping  par 7   served in 7
+         2  Nether Puddle    par 6   1 pour so far
+         3  Twice Brewed     par 7
+      {later_villages}
+      """)
   })
 }
