@@ -134,7 +134,10 @@ pub fn Game.make(edit self, move: Move) {
 
   if @position().refusal(move) is some(refusal) { fail refusal }
   next = @position().after(move) else panic("a move that isn't refused has an outcome")
-  @turns.push(Turn(next))
+
+  // A long line of moves mostly pours to and fro, so no position is searched twice.
+  searched = @turns.find_last_where(turn => not turn.is_put_off and turn.position == next)
+  @turns.push(if searched is some(at) { copy @turns[at] } else { Turn(next) })
   @moves.push(move)
 }
 

@@ -48,3 +48,13 @@ test "a replayed game knows which pour lost it" {
   expect game.is_hopeless()
   expect_same_as_replayed(game)
 }
+
+test "a position that comes round again has its best route, even if its search was put off" {
+  start = villages.numbered(5).start
+  moves: List<Move> = [:fill(1), :pour(1, 2), :pour(2, 1)]
+  var game = Game.replayed(start, moves)
+  for move in moves[1..] {
+    game.make(move)
+    expect game.best_route() is not none and game.best_route() == shortest_win(game.position())
+  }
+}

@@ -29,6 +29,12 @@ for line in 'village 12' 'village 9' villages undo 'empty pail' restart; do
   (ulimit -t 2; echo "$line" | "$PROGRAM" --journal j > out)
 done
 
+# So does a line of 1,001 moves.
+cp full j
+line="fill thimble$(for _ in $(seq 500); do printf ', pour thimble pail, pour pail thimble'; done)"
+(ulimit -t 2; printf 'restart\n%s\n' "$line" | "$PROGRAM" --journal j 10 > out)
+grep -qF 'Pours: 1001, par 13.' out
+
 # A second run is refused while the first plays. Once that's killed, its last reply still stands.
 mkfifo commands replies
 "$PROGRAM" --journal killed 2 < commands > replies &

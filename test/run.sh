@@ -21,6 +21,11 @@ grep -qF 'thimble: "standard input"' errors
 grep -qF 'Say it like this: fill VESSEL' out
 grep -qF 'You draw 1 cup into the thimble.' out
 
+# Nor does one of two million moves, the last of which is refused.
+{ printf 'f j, p j t'; yes ',p t j,p j t' | head -n 1000000 | tr -d '\n'; echo ',e x'; } > line
+"$PROGRAM" 2 < line > out
+grep -qF 'Move 2000003: Name a vessel there' out
+
 # Plays every village by its hints. Each command waits for the reply to the last one, so this also
 # shows that replies aren't held back in a buffer.
 mkfifo commands replies
