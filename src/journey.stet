@@ -2,9 +2,10 @@
 import ./commands { Command }
 import ./game { Game }
 import ./position { Move }
-import ./progress { Progress, agrees_with_its_moves, is_win }
+import ./progress { Progress, agrees_with_its_moves, is_win, stops_at_a_win }
 import ./route
 import ./screen
+import ./solver { played }
 import ./villages { Village }
 
 part proofs/journey
@@ -59,17 +60,15 @@ pub fn Journey.respond(edit self, line: Str) -> Text {
   }
 
   // Nothing that's done in one village changes another's game or score.
-  claim every other: villages.Number {
-    if other != was.number() {
-      @progress.moves_in(other) == was.progress.moves_in(other)
-        and @progress.bests.get(other) == was.progress.bests.get(other)
-    }
-  }
+  claim spares_other_villages(was, self)
 
   // Each warning that a move has earned is in the reply.
   claim if @number() == was.number() and @game.pours() > was.game.pours() {
     every warning in screen.warnings(@village(), @game) { result.contains(warning) }
   }
+
+  // So is each that was earned earlier in the line.
+  claim if @number() == was.number() { @is_warned_in(result, was.game.pours()) }
 
   // When the game changes, the reply has the square as it stands afterward. An earlier square could
   // say "Hopeless" of a game that isn't.
@@ -97,6 +96,29 @@ pub fn Journey.respond(edit self, line: Str) -> Text {
 
 spec fn Journey.is_shown_in(self, reply: Str) -> Bool {
   reply.contains(screen.square(@village(), @game))
+}
+
+// True if the reply has the warnings of the game as it stood after each pour since those.
+spec fn Journey.is_warned_in(self, reply: Str, earlier_pours: Int) -> Bool {
+  every pours in earlier_pours + 1..=@game.pours() {
+    any then: Game {
+      is_stage_of(@game, pours, then)
+        and every warning in screen.warnings(@village(), then) { reply.contains(warning) }
+    }
+  }
+}
+
+spec fn is_stage_of(game: Game, pours: Int, then: Game) -> Bool {
+  0 < pours <= game.pours() and then.start() == game.start() and then.moves == game.moves[..pours]
+}
+
+spec fn spares_other_villages(was: Journey, now: Journey) -> Bool {
+  every other: villages.Number {
+    if other != was.number() {
+      now.progress.moves_in(other) == was.progress.moves_in(other)
+        and now.progress.bests.get(other) == was.progress.bests.get(other)
+    }
+  }
 }
 
 // True if the command is refused, only asks for something, or has nowhere else to go.
@@ -186,6 +208,7 @@ fn Journey.make(edit self, move: Move) -> Text {
     is_obeyed(was, :make(move), self) and @is_shown_in(result)
   }
 
+  claim spares_other_villages(was, self) and @is_warned_in(result, was.game.pours())
   claim if @game.pours() > was.game.pours() {
     every warning in screen.warnings(@village(), @game) { result.contains(warning) }
   }
@@ -195,6 +218,19 @@ fn Journey.make(edit self, move: Move) -> Text {
 }
 
 fn Journey.make_several(edit self, parts: [Text]) -> Text {
+  proved require parts.size > 0
+  spec was = old self
+  claim if was.is_unmoved_by(:make_several(parts)) {
+    identical(self, was)
+  } else {
+    is_obeyed(was, :make_several(parts), self) and @is_shown_in(result)
+  }
+
+  claim spares_other_villages(was, self) and @is_warned_in(result, was.game.pours())
+  claim if @game.pours() > was.game.pours() {
+    every warning in screen.warnings(@village(), @game) { result.contains(warning) }
+  }
+
   moves = route.read(parts, @village(), @game.position()) catch e {
     return "Move {e.number}: {e.message}"
   }
@@ -204,10 +240,38 @@ fn Journey.make_several(edit self, parts: [Text]) -> Text {
 
 // Makes moves that are known to be allowed. Tells of each in turn, and then shows the square.
 fn Journey.play(edit self, moves: [Move]) -> Text {
+  proved require moves.size > 0 and route.is_playable(@game.position(), moves)
+  spec was = old self
+  claim @game.moves == was.game.moves + moves and is_rewound(@game, moves.size, was.game)
+  claim played(was.game.position(), moves) == @game.position()
+  claim if @game.position().is_won() {
+    is_scored(was, self)
+  } else {
+    @progress.bests == was.progress.bests
+  }
+
+  claim @number() == was.number() and spares_other_villages(was, self)
+  claim @is_shown_in(result) and @is_warned_in(result, was.game.pours())
+  claim every warning in screen.warnings(@village(), @game) { result.contains(warning) }
+
   proof agrees_with_its_moves(@number(), @game)
   village = @village()
   var parts = List<Text>()
-  for move in moves {
+  for at, move in moves {
+    invariant @game.moves == was.game.moves + moves[..at] and is_rewound(@game, at, was.game)
+    invariant played(was.game.position(), moves[..at]) == @game.position()
+    invariant stops_at_a_win(@game)
+    invariant if at > 0 {
+      every warning in screen.warnings(village, @game) { parts.has(warning) }
+    }
+
+    invariant every pours in was.game.pours() + 1..=@game.pours() {
+      any then: Game {
+        is_stage_of(@game, pours, then)
+          and every warning in screen.warnings(village, then) { parts.has(warning) }
+      }
+    }
+
     before = copy @game.position()
     @game.make(move) catch _ { panic("each move is allowed") }
     parts.push(screen.narration(village, move, before, @game.position()))

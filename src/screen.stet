@@ -189,6 +189,8 @@ fn outgrown(name: Str, position: Position) -> Text {
 
 // Says why the move can't be made, or returns none if it can.
 pub fn objection(village: Village, position: Position, move: Move) -> Text? {
+  claim (result is none) == (not position.is_won() and position.refusal(move) is none)
+
   if position.is_won() { return already_won }
   refusal(village, position, try position.refusal(move))
 }
