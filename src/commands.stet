@@ -46,6 +46,13 @@ pub fn parse(line: Str, village: Village, position: Position) -> Command {
 
 // Reads one of a line's several parts.
 pub fn parse_move(text: Str, village: Village, position: Position) -> Move {
+  // It's accepted just when it would be a move by itself, and as the same move.
+  claim if parse_part(text, village, position) returns command {
+    if command is :make(move) { succeeds and result == move } else { fails }
+  }
+
+  claim if parse_part(text, village, position) fails { fails }
+
   // The verb comes first, since there's no use in correcting a command that can't be joined.
   if words_of(text).first() is some(first)
       and verb_named(first) is :fill | :pour | :empty | :serve
