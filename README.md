@@ -23,6 +23,11 @@ The moves are `fill`, `pour`, `empty` and `serve`, and each counts as one pour. 
 `undo`, `restart`, `hint`, `look`, `next`, `villages`, `help` and `quit`. Words can be cut short, so
 `p j t` is the pour above. Each village keeps its game when you walk on, unless you've won it.
 
+Commas join moves, as in `f j, p j t`, so you can type an opening in one go or paste a route from
+your journal. Each move is told and counts as one pour, and the square is shown once. If any part is
+wrong, none is made, and the reply names the first: "Move 1: The jug is empty." Only moves can share
+a line.
+
 ## The journal
 With `--journal FILE`, each change is saved before its reply, and the next run picks up where you
 stopped. Without it, no file is touched. The journal is text, so you can read your best routes:
@@ -67,6 +72,11 @@ For any line that's typed, at any point in a sitting:
   scores as they were.
 - An allowed move is made and counts as one pour. Undo and restart give back the very positions
   that came before. `next` goes to the nearest village ahead that's still thirsty.
+- A line of several moves is made whole or not at all. If it's accepted, each part is the move that
+  it would be by itself at that point, and counts as one pour. The game gains just those moves, in
+  order, and is scored by the same rule as for one move.
+- Such a line is refused just when a part isn't understood, isn't a move, can't be made or follows
+  the win. The number that's found is that of the first such part.
 - A village that was left unwon has the same moves on your return, and so the same position and the
   same ones to undo to. One that was left won starts afresh.
 - Nothing that's done in one village changes another's game or score.
@@ -75,7 +85,7 @@ For any line that's typed, at any point in a sitting:
   in the last thirsty village.
 - A score changes only on a win, and only for that village. It's the fewest pours in which the
   player has won there, so it's never below par. On a tie, the earlier route is kept.
-- The reply to a move has each notice that the move earned.
+- The reply to a move has each notice that the move earned, wherever it stands in its line.
 - A line that changes the game is answered with the square as it stands afterward, and with the
   notice that it's hopeless if it is.
 - Working out the reply never goes on forever.
@@ -96,7 +106,10 @@ For any journal:
   and VILLAGE.
 - The lock, the messages, and what's in the journal after a kill, a power cut or a failing disk.
   Those faults are simulated at each file operation, and a script kills the real program.
-- Reading a line as a command, and the loop that reads lines and prints replies.
+- Reading a line as a command, which includes cutting it at its commas and skipping the blanks, and
+  the loop that reads lines and prints replies.
+- The wording and order of the reply to a line of moves. Random lines are compared with the same
+  moves typed one by one: the reply, the game, the scores and the journal's text.
 - Putting the answers into words and pictures, including the names and numbers in a vessel's notice
   or the "Hopeless" one, the order of the notices, the announcement of growth, "You pick up where
   you left off.", and the answer when travel goes nowhere. The replies to moves are compared with a
@@ -106,7 +119,8 @@ For any journal:
 - That each village can be won, needs its enchantment, and starts with no vessel outgrown.
 - That replies are quick. In the twelve villages, a search for par or a hint meets at most 20,000
   positions, and each search for a warning at most 150,000. With a win and 50 pours in each
-  village that allows so many, the start and a reply take under two seconds.
+  village that allows so many, the start and a reply take under two seconds. So does a line that
+  pours to and fro a thousand times.
 - That no line crashes the game. Indexes and sums are checked at run time, and so is that a village
   can be won, as can each position that led to a winnable one. A check that failed would stop the
   program, and not give a wrong answer.
@@ -116,6 +130,7 @@ The solver is also compared with a plain model that pours one cup at a time.
 ## The code
 The rules are in src/position.stet, the search in src/solver.stet and the puzzles in
 src/villages.stet. src/game.stet keeps one attempt's history, and src/outgrowing.stet decides the
-warnings. src/journey.stet answers each line, and src/screen.stet has the wording. src/progress.stet
-holds every village's game and score, src/journal.stet turns that into text and back, and
-src/journal_file.stet locks and saves the file. The longer proofs are in src/proofs/.
+warnings. src/journey.stet answers each line, src/route.stet tries a line's moves before any is made,
+and src/screen.stet has the wording. src/progress.stet holds every village's game and score,
+src/journal.stet turns that into text and back, and src/journal_file.stet locks and saves the file.
+The longer proofs are in src/proofs/.
