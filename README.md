@@ -43,8 +43,9 @@ left as it is. That, a journal that can't be read or saved, and one that another
 stop the program with exit status 2. An empty FILE.lock stays beside the journal, and does no harm.
 
 ## What's proved
-The proofs stop at the command that a line is read as, and at the values that are put into words.
-They say nothing of a sum that overflows 64 bits, which would stop the program.
+The proofs cover what the game decides. Reading what you type, and putting each answer into words
+and numbers on the screen, are only tested. So is that the program never stops on an internal error,
+such as a sum that overflows 64 bits.
 
 For any puzzle, and not just for the twelve:
 - No move makes water appear or vanish, even when a vessel grows.
@@ -55,17 +56,17 @@ For any puzzle, and not just for the twelve:
 - The "Hopeless" notice is only ever made for a position from which no sequence of moves, however
   long, serves everyone.
 - Par can be made and can't be beaten, and the route that hints come from is a shortest win.
-- The search ends, because there are only so many positions to reach. That limit is far too big to
-  say that it's quick.
+- The search for a win always ends. That it's quick is only tested.
 - A vessel that's found to be too big to brim again is never full again, whatever moves follow. Any
   other enchanted vessel that has room can still be made to grow, up to a size of 2^48 cups.
-- A move earns a vessel a notice just when NOTES.md says that one is due, whichever vessel it is.
+- A move earns a vessel a notice just when it makes that vessel too big to brim again, or loses the
+  game where an earlier size of that vessel would have saved it. The winning move earns none.
 - The warning that a vessel has outgrown its usefulness is only ever made for a position that can't
   be won. A vessel is only found to have stopped growing in one that can.
-- The size that a warning says would have won is one that the vessel had earlier in that game. The
-  puzzle could be won at that size with its overflow put back in the spring, and couldn't be won by
-  putting back that overflow alone. It's the largest such size, and the overflow that goes with it
-  is just what the spring would gain.
+- When a warning wishes that a vessel could shrink back, the size is one that it had earlier in that
+  game. The puzzle could be won at that size, with any water that no longer fits put back in the
+  spring, and putting that water back wouldn't be enough by itself. The warning has the largest such
+  size, and the right amount of water.
 
 For any line that's typed, at any point in a sitting:
 - A line that isn't understood, is refused or only asks for something leaves the game and the
@@ -76,16 +77,16 @@ For any line that's typed, at any point in a sitting:
   it would be by itself at that point, and counts as one pour. The game gains just those moves, in
   order, and is scored by the same rule as for one move.
 - Such a line is refused just when a part isn't understood, isn't a move, can't be made or follows
-  the win. The number that's found is that of the first such part.
-- A village that was left unwon has the same moves on your return, and so the same position and the
-  same ones to undo to. One that was left won starts afresh.
+  the win. The part that's blamed is the first such one.
+- A village that was left unwon has the same position on your return, and the same pours to undo.
+  One that was left won starts afresh.
 - Nothing that's done in one village changes another's game or score.
 - Asking to travel leaves the position, the pours that can be undone and the scores as they were,
   unless it leads to another village. It stays put just for `village N` in village N, and for `next`
   in the last thirsty village.
 - A score changes only on a win, and only for that village. It's the fewest pours in which the
   player has won there, so it's never below par. On a tie, the earlier route is kept.
-- The reply to a move has each notice that the move earned, wherever it stands in its line.
+- The reply has every notice that a move earned, even a move in the middle of a line.
 - A line that changes the game is answered with the square as it stands afterward, and with the
   notice that it's hopeless if it is.
 - Working out the reply never goes on forever.
@@ -94,16 +95,18 @@ For any journal:
 - Whatever a file holds, each game and score that comes from it is a list of moves that the rules
   allow in that village, with none after a win, and each score's moves win. A won game is in the
   village that you're in, and has a score that's no longer.
-- The sitting starts with just the village, scores and games that it's handed.
-- Each reply is printed by one function, which first has to save the progress that it's handed,
-  unless that's what was last read or saved. In that case it saves nothing.
+- Setting up a sitting from a saved village, scores and games changes none of them.
+- Saving comes before each reply is printed, and writes nothing if nothing has changed.
+
+It isn't proved that you get your progress back. That the right progress goes into the right file,
+and is read back the same, is only tested.
 
 ## What's only tested
 - That the journal's text is spelled as above and reads back as the progress that was written, that
   no other text is read, and which line is named. So getting the same game back after stopping is
   tested, by stopping and starting before each line of random sittings.
-- That the loop hands over the progress as it stands after each line, and starts from the journal
-  and VILLAGE.
+- That what's saved is the progress as it stands after each line, that it goes to FILE, and that a
+  run starts from that file and VILLAGE.
 - The lock, the messages, and what's in the journal after a kill, a power cut or a failing disk.
   Those faults are simulated at each file operation, and a script kills the real program.
 - Reading a line as a command, which includes cutting it at its commas and skipping the blanks, and
