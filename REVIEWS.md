@@ -34,3 +34,42 @@ No bug found.
 5. **A huge line in a hopeless game is slow.** In village 2, `f t` followed by `, p t j, p j t`
    50,000 times takes 30 s. At 30,000 moves it takes 0.9 s, and at 10,000, 0.1 s. No player is
    likely to type that.
+
+## 2027-01-07, a second review of the same code
+No bug found. The five points above are still open, and weren't tried again.
+
+### What was tried
+- Every allowed move from every position that can still be won, in all twelve villages, and from
+  every hopeless one too in villages 1 to 9. That's about 440,000 moves, against a new model. Each
+  move's story, notices and square, each "Hopeless" count, hint and score against par matched. No
+  line of those replies was over 77 columns, and the slowest took 0.2 s.
+- 24,000 random lines with no comma, against the program as it was before the ticket. The replies and
+  journals were the same, apart from the line in `help`. Commas and "the" added at either end of
+  each line changed no reply.
+- 300 journals with a win and up to 50 wandering pours in every village. The start took 0.25 s at
+  worst. Undoing back through a restored game and playing on gave the same replies as a game that
+  was never stopped. A journal of a million moves loads in under a second.
+- The built program, with a kill or an error injected at each use of 16 system calls in a short
+  sitting (about 350 runs). Also a file size limit, too few descriptors, and eight runs started at
+  once on a missing journal, 100 times. No change that had a reply was lost. When a save and putting
+  the old journal back both fail, the message says so, as NOTES.md promises.
+- A real terminal, with Ctrl-C, Ctrl-D in mid-line, stop and continue, a hangup and long pastes. Also
+  closed or full standard streams, odd arguments, paths with `.` and `..` through linked folders,
+  and a FILE.lock that's a folder, a link or a pipe.
+
+### For the owner to decide
+6. **`r` wipes the game in hand, and nothing brings it back.** With `--journal j 2`, type `f j`,
+   `p j t`, `r` and `undo`. The answer is "You haven't poured anything yet.", and the route is gone
+   from the journal too. Scores are kept. That's what `restart` is for, but `r` is next to `e`, `f`
+   and `t` on the keyboard, and the game may be several evenings old. Should it need more letters,
+   or be something that `undo` can take back?
+7. **A paste of over 4,095 bytes into a terminal can be made in part, without a word.** In village 2,
+   paste `f t` followed by `, pour thimble into jug, pour jug into thimble` 100 times. Of the 201
+   moves, 179 are made and saved. Linux's terminal drops the rest before the game sees it, and the
+   last word, "thimb", passes as cut short. A cut elsewhere refuses the line, blaming a move that was
+   right as pasted. Through a pipe all 201 are made. It takes a route of about 180 moves, and the
+   longest par is 18, so a sentence in README.md may be enough.
+8. **If the output can't be written, the game plays on unseen.** Pipe `f j` and `p j t`, a line
+   each, into `--journal j 2 > /dev/full`. Both moves are saved, and only when the input ends does
+   the program stop, with "The program couldn't write its standard output." and exit status 101.
+   Nothing is lost, but neither README.md nor NOTES.md says what should happen.
