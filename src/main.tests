@@ -2,8 +2,8 @@
 import file_details
 import tasks
 import server/scenarios {
-  CommandResult, HostProcess, becomes_true, main_host, read_file, run_command, start_command,
-  write_file,
+  CommandResult, HostProcess, becomes_true, main_host, read_file, remove_file, run_command,
+  start_command, write_file,
 }
 
 fn with_game(scene: fn()) { scenarios.run(main, autostart: false, scene) }
@@ -238,5 +238,37 @@ test "a failed save leaves alone a file that it didn't write" with scenarios {
     })
 
     expect process.exit_code() == 2 and read_file("j") == "edited by hand"
+  })
+}
+
+const first_win = "fill thimble, serve thimble to Bram, fill thimble, serve thimble to Ada, "
+  + "fill thimble, fill thimble, serve thimble to Cora"
+
+// Types a line that needs saving. The run has to stop with no reply, and blame the journal j.
+fn expect_to_stop_at(process: HostProcess, line: Str) {
+  shown = process.stdout()
+  process.type_text("{line}\nlook\nquit\n")
+  expect process.wait_for_exit(1m) == 2 and process.stdout() == shown
+  expect process.stderr()
+    == "thimble: the journal j has changed outside this game, and was left as it is\n"
+}
+
+test "a backup that's copied over the journal during play isn't overwritten" with scenarios {
+  with_game(() => {
+    process = start_playing("--journal j 2")
+    backup = page("at 2\nbest 1: {first_win}")
+    write_file("j", backup)
+    expect_to_stop_at(process, "f t")
+    expect read_file("j") == backup
+  })
+}
+
+test "a second run's win isn't overwritten, though the lock file was deleted" with scenarios {
+  with_game(() => {
+    first = start_playing("--journal j 2")
+    remove_file("j.lock")
+    expect run_command("--journal j 1", input: "{first_win}\n").exit_code == 0
+    expect_to_stop_at(first, "f t")
+    expect read_file("j") == page("at 1\nbest 1: {first_win}\ngame 1: {first_win}")
   })
 }
