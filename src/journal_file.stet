@@ -76,6 +76,14 @@ pub fn JournalFile.keep(edit self, progress: Progress) {
     }
   }
 
+  // It only saves once it has seen that the file is missing, or holds what it last read or saved.
+  claim before io.save(path, _, _) {
+    (any io.stat(at) returned stat { at == path and stat is none })
+      or any io.read(from, _) returned contents {
+        from == path and old @saved is some(known) and contents == journal.encode(known).bytes
+      }
+  }
+
   if @saved == progress { return }
   text = journal.encode(progress)
   io.save(@path, text) catch e {

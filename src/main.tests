@@ -5,6 +5,7 @@ import server/scenarios {
   CommandResult, HostProcess, becomes_true, main_host, read_file, remove_file, run_command,
   start_command, write_file,
 }
+import ./journal
 
 fn with_game(scene: fn()) { scenarios.run(main, autostart: false, scene) }
 
@@ -270,5 +271,76 @@ test "a second run's win isn't overwritten, though the lock file was deleted" wi
     expect run_command("--journal j 1", input: "{first_win}\n").exit_code == 0
     expect_to_stop_at(first, "f t")
     expect read_file("j") == page("at 1\nbest 1: {first_win}\ngame 1: {first_win}")
+  })
+}
+
+type Place = Int where 0 <= it <= 63
+
+type Meddling =
+  | nothing
+  | delete
+  | write_again
+  | cut_off(Place)
+  | change_byte(Place)
+  | add_line
+  | restore_first
+  | second_run
+
+table Typed | line: Str {
+  one_move  | "fill thimble"
+  two_moves | "fill thimble, empty thimble"
+  undo      | "undo"
+  restart   | "restart"
+  next      | "next"
+  look      | "look"
+  nonsense  | "dance"
+}
+
+type Turns = List<(Meddling, Typed)> where it.size <= 6
+
+fn meddle(meddling: Meddling) {
+  var contents = (read_file("j") else "").into_bytes()
+  match meddling {
+    :nothing => {}
+    :delete => remove_file("j")
+    :write_again => write_file("j", contents)
+    :cut_off(size) => write_file("j", contents.first_items(size))
+    :change_byte(at) => {
+      if contents.size > 0 { contents[at % contents.size] = '3' }
+      write_file("j", contents)
+    }
+    :add_line => write_file("j", concat([contents, "\n"]))
+    :restore_first => write_file("j", page("at 1"))
+    :second_run => {
+      remove_file("j.lock")
+      _ = run_command("--journal j", input: "fill thimble\n")
+    }
+  }
+}
+
+test "whatever else touches the journal, a run only replaces what it last read or saved" (
+  turns: Turns,
+) with scenarios {
+  set_time_limit(120s)
+  with_game(() => {
+    var known = page("at 1"), without_journal = Journey(1)
+    write_file("j", known)
+    process = start_playing("--journal j")
+    for (meddling, typed) in turns {
+      meddle(meddling)
+      found = read_file("j")
+      reply = without_journal.respond(typed.line)
+      wanted = journal.encode(without_journal.progress)
+      if wanted != known and found is some(contents) and contents != known {
+        expect_to_stop_at(process, typed.line)
+        expect read_file("j") == found
+        return
+      }
+
+      say(process, typed.line)
+      expect process.stdout().ends_with("\n\n{reply}\n\n")
+      expect read_file("j") == if wanted == known { found } else { wanted }
+      known = wanted
+    }
   })
 }
