@@ -28,6 +28,7 @@
 16. What I do in one village never changes another's unwon game or score.
 17. An accepted line of moves leaves the same position, pours to undo, score and journal as those
     moves typed one by one.
+18. A run never saves over a change that something else made to the journal before I typed my line.
 
 ## Other rules
 - Every move counts toward par: a fill, a pour, an emptying and a serving are one pour each.
@@ -88,6 +89,10 @@
 - If the journal can't be read or saved, or its folder is missing, the program stops. The journal
   stays as it was, and the unsaved change gets no reply. If the disk fails at the very end of a
   save, and again as the old journal is put back, the message says that it may have that change.
+- A journal "has changed" if its bytes differ in any way from what this run last read or saved, or
+  if a folder or a pipe has taken its place. Writing the same bytes again is no change. If FILE was a
+  symbolic link at the start, that goes both for the file that it led to and for whatever FILE names
+  now.
 - A second run on a journal that's being played is refused at once as "in use", even through a
   symbolic link. The lock is held on an empty FILE.lock beside the journal. That file stays there,
   and blocks nobody once its run has ended or been killed.

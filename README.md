@@ -40,7 +40,14 @@ stopped. Without it, no file is touched. The journal is text, so you can read yo
 
 A file that play couldn't have written is refused, with the number of its first wrong line, and is
 left as it is. That, a journal that can't be read or saved, and one that another run is playing all
-stop the program with exit status 2. An empty FILE.lock stays beside the journal, and does no harm.
+stop the program with exit status 2. An empty FILE.lock stays beside the journal. Leave it alone
+during play, since it's what keeps a second run out.
+
+If something else changes the journal during play, the next line that needs saving gets no reply.
+The game says that the journal "has changed", leaves it untouched and stops with exit status 2.
+Start again to play on from what it now holds. Lines that change nothing are still answered, and a
+journal that was merely deleted is written afresh. A change at the very instant of a save may not be
+noticed, and can be lost, so quit before you restore a backup.
 
 ## What's proved
 The proofs cover what the game decides. Reading what you type, and putting each answer into words
@@ -97,6 +104,8 @@ For any journal:
   village that you're in, and has a score that's no longer.
 - Setting up a sitting from a saved village, scores and games changes none of them.
 - Saving comes before each reply is printed, and writes nothing if nothing has changed.
+- Before each save, the file has been found missing, or read and found to hold just the text of the
+  progress that this run last read or saved.
 
 It isn't proved that you get your progress back. That the right progress goes into the right file,
 and is read back the same, is only tested.
@@ -107,6 +116,8 @@ and is read back the same, is only tested.
   tested, by stopping and starting before each line of random sittings.
 - That what's saved is the progress as it stands after each line, that it goes to FILE, and that a
   run starts from that file and VILLAGE.
+- That a changed journal stops the game, and that an unchanged or deleted one doesn't. Random
+  sittings have their journal edited, restored, deleted or played by a second run between lines.
 - The lock, the messages, and what's in the journal after a kill, a power cut or a failing disk.
   Those faults are simulated at each file operation, and a script kills the real program.
 - Reading a line as a command, which includes cutting it at its commas and skipping the blanks, and

@@ -14,6 +14,7 @@ pub type JournalFile {
 
 type Problem =
   | in_use
+  | changed
   | wrong_line(Int)
   | cannot_open(FsError)
   | cannot_save(FsError)
@@ -25,6 +26,7 @@ pub Trouble is Shown {
   fn text(self) -> LogLine {
     match @problem {
       :in_use => "the journal {@name} is in use by another game"
+      :changed => "the journal {@name} has changed outside this game, and was left as it is"
       :wrong_line(line) => "the journal {@name} is damaged: line {line} is wrong or missing"
       :cannot_open(reason) => "can't open the journal {@name}: {reason}"
       :cannot_save(reason) => "can't save the journal {@name}: {reason}"
@@ -65,7 +67,8 @@ fn lock_and_read(name: Path) -> JournalFile {
   JournalFile { name, path, lock, saved: journal.decode(contents) }
 }
 
-// Saves the progress, unless the journal has it already.
+// Saves the progress, unless it's been saved already. Fails if something else has changed the
+// journal.
 pub fn JournalFile.keep(edit self, progress: Progress) {
   claim if succeeds { @saved == progress }
   claim if old @saved == progress {
@@ -85,6 +88,14 @@ pub fn JournalFile.keep(edit self, progress: Progress) {
   }
 
   if @saved == progress { return }
+
+  // A link may have been replaced since it was followed, so both names count.
+  has_changed = (@has_changed_at(@path) or @has_changed_at(@name)) catch e {
+    fail Trouble { name: @name, problem: :cannot_save(e.reason) }
+  }
+
+  if has_changed { fail Trouble { name: @name, problem: :changed } }
+
   text = journal.encode(progress)
   io.save(@path, text) catch e {
     @put_back(text) catch _ {
@@ -95,6 +106,16 @@ pub fn JournalFile.keep(edit self, progress: Progress) {
   }
 
   @saved = progress
+}
+
+// True if something is there besides what this run last read or saved. The lock only keeps out
+// other runs, and only while its file lasts.
+fn JournalFile.has_changed_at(self, path: Path) -> Bool {
+  stat = io.stat(path) else return false
+  known = journal.encode(@saved else return true)
+
+  // Reading a pipe could wait forever, and a huge file needn't be read.
+  stat.kind != :file or stat.size != known.size or io.read(path) != known.bytes
 }
 
 // A save can fail at its last sync, when the new file has already taken the journal's place.

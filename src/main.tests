@@ -1,5 +1,6 @@
 // These tests run the real main on a simulated machine.
 import file_details
+import sim
 import tasks
 import server/scenarios {
   CommandResult, HostProcess, becomes_true, main_host, read_file, remove_file, run_command,
@@ -232,13 +233,21 @@ test "a save that fails after it has replaced the journal is put back" with scen
 test "a failed save leaves alone a file that it didn't write" with scenarios {
   with_game(() => {
     process = start_playing("--journal j 2")
-    write_file("j", "edited by hand")
-    simulate(replay: "error(Disk.sync_yielding, 1, failed(other))", () => {
-      process.type_text("fill jug\n")
-      _ = process.wait_for_exit(1m)
-    })
+    main_host().edit_disk((edit disk) => disk.failing_syncs = 1)
+    operation = each(1..=30)
+    (exit_code, edited) = sim.pause_at_file_operation(
+      operation,
+      1m,
+      () => {
+        process.type_text("fill jug\n")
+        process.wait_for_exit(2m)
+      },
+      _ => write_file("j", "edited by hand"),
+    )
 
-    expect process.exit_code() == 2 and read_file("j") == "edited by hand"
+    if operation == 30 { expect edited is none }  // So no operation was left out.
+    expect exit_code == 2
+    expect read_file("j") == if edited is none { page("at 2") } else { "edited by hand" }
   })
 }
 
@@ -271,6 +280,17 @@ test "a second run's win isn't overwritten, though the lock file was deleted" wi
     expect run_command("--journal j 1", input: "{first_win}\n").exit_code == 0
     expect_to_stop_at(first, "f t")
     expect read_file("j") == page("at 1\nbest 1: {first_win}\ngame 1: {first_win}")
+  })
+}
+
+test "a journal that can't be read any more isn't saved over" with scenarios {
+  with_game(() => {
+    process = start_playing("--journal j 2")
+    main_host().edit_disk((edit disk) => disk.denied = ["j"])
+    process.type_text("f t\n")
+    expect process.wait_for_exit(1m) == 2
+    expect process.stderr() == "thimble: can't save the journal j: access is denied\n"
+    expect read_file("j") == page("at 2")
   })
 }
 

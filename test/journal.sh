@@ -1,5 +1,6 @@
 #!/bin/sh
-# Tries the built program, $PROGRAM, on real journals: a full one, a killed run's, and a pipe.
+# Tries the built program, $PROGRAM, on real journals: a full one, a killed run's, ones that change
+# during play, and a pipe.
 set -eu
 
 # Wins each village by its hints, starting again for every pour. Then makes 50 pours there, to and
@@ -50,6 +51,44 @@ test ! -s out
 grep -qF 'killed is in use' errors
 "$PROGRAM" --journal killed < /dev/null > out
 grep -qF 'Pours: 1, par 6.' out
+
+# Runs those commands once a game on j has begun. The game's next move then has to stop it.
+stops_after() {
+  exec 3>&- 4<&-
+  timeout 30 "$PROGRAM" --journal j 2 < commands > replies 2> errors &
+  exec 3> commands 4< replies
+  timeout 30 grep -q 'Dunstan wants' <&4
+  eval "$1"
+  echo 'f t' >&3
+  status=0
+  wait $! || status=$?
+  test "$status" -eq 2
+  grep -qF 'the journal j has changed' errors
+}
+
+rm j
+stops_after 'cp full j'
+cmp full j
+
+rm j
+stops_after 'rm j.lock; echo "f t, s t, f t, s t, f t, f t, s t" | "$PROGRAM" --journal j 1 > out'
+grep -q '^best 1: ' j
+
+rm j
+stops_after 'rm j; mkfifo j'
+test -p j
+
+rm j
+stops_after 'rm j; mkdir j'
+rmdir j
+
+# With a link, neither its file nor one that takes its place may change.
+for replaced in real j; do
+  rm -f real
+  ln -s real j
+  stops_after "rm j; cp full $replaced"
+  cmp full $replaced
+done
 
 # A pipe is refused, and not waited on.
 status=0
