@@ -93,6 +93,11 @@ test "undo and restart turn back the water, the growth and the count" {
   expect reply(2, each("undo", "restart", "f j, undo, undo")) == "You haven't poured anything yet."
 }
 
+test "a stray r takes back nothing" {
+  expect reply(2, "f j, p j t, r") == "To take back every pour, type restart in full."
+  expect reply(2, "f j, p j t, r, look") == reply(2, "f j, p j t, look")
+}
+
 test "a hint is the next move of a shortest win" {
   expect reply(1, "f t, hint") == "Try: serve thimble to Bram. You can finish in 6 pours from here."
   expect reply(1, "{first_win}, hint") == screen.already_won
