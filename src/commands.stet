@@ -39,6 +39,9 @@ pub table Verb | usage: Str                 | purpose: Str {
 // Whether a move is allowed is left to the rules. The position only fills in a serving's other
 // half.
 pub fn parse(line: Str, village: Village, position: Position) -> Command {
+  // A restart can't be undone, so no slip of the finger is taken for one.
+  claim if succeeds and result is :restart { is_just("restart", line) }
+
   parts = parts_of(line)
   if parts.size > 1 { return :make_several(parts) }
   parse_part(parts.first() else "", village, position)
@@ -61,6 +64,11 @@ pub fn parse_move(text: Str, village: Village, position: Position) -> Move {
   }
 
   fail Misunderstood { message: "Only moves can share a line." }
+}
+
+// True if that's the line's only word, in capitals or not, apart from commas and "the".
+spec fn is_just(word: Str, line: Str) -> Bool {
+  parts_of(line) is [part] and words_of(part) is [typed] and typed == word
 }
 
 // What stands between the commas, apart from any blanks.

@@ -62,6 +62,11 @@ pub fn Journey.respond(edit self, line: Str) -> Text {
   // Nothing that's done in one village changes another's game or score.
   claim spares_other_villages(was, self)
 
+  // Only undo or restart takes pours from an unwon game.
+  claim if commands.parse(line, was.village(), was.game.position()) returns command {
+    command is :undo(_) | :restart or keeps_every_pour(was, self)
+  }
+
   // Each warning that a move has earned is in the reply.
   claim if @number() == was.number() and @game.pours() > was.game.pours() {
     every warning in screen.warnings(@village(), @game) { result.contains(warning) }
@@ -118,6 +123,13 @@ spec fn spares_other_villages(was: Journey, now: Journey) -> Bool {
       now.progress.moves_in(other) == was.progress.moves_in(other)
         and now.progress.bests.get(other) == was.progress.bests.get(other)
     }
+  }
+}
+
+spec fn keeps_every_pour(was: Journey, now: Journey) -> Bool {
+  every number: villages.Number {
+    is_win(number, was.progress.moves_in(number))
+      or was.progress.moves_in(number).is_prefix_of(now.progress.moves_in(number))
   }
 }
 
