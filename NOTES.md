@@ -29,6 +29,7 @@
 17. An accepted line of moves leaves the same position, pours to undo, score and journal as those
     moves typed one by one.
 18. A run never saves over a change that something else made to the journal before I typed my line.
+19. Only `undo`, or `restart` in full, takes pours from an unwon game.
 
 ## Other rules
 - Every move counts toward par: a fill, a pour, an emptying and a serving are one pour each.
@@ -61,6 +62,8 @@
   square marks it "can't brim again" either way, until the game is won.
 - A move gives each vessel at most one notice, in the square's order, and a size that counts wins
   over being too big to brim. The winning move gives none.
+- Any start of `restart` from "r" to "restar", by itself, gets "To take back every pour, type restart
+  in full.", whatever state the game is in. With more words it gets "Say it like this: restart".
 - Undo and restart turn back time, growth included, and cost nothing. Nor does a hint.
 - Once everyone is served, no more moves are taken.
 - Each village has a thimble of its own, so no size carries over from the last.

@@ -21,7 +21,8 @@ In the second village, `fill jug` and then `pour jug into thimble` gives:
 
 The moves are `fill`, `pour`, `empty` and `serve`, and each counts as one pour. There are also
 `undo`, `restart`, `hint`, `look`, `next`, `villages`, `help` and `quit`. Words can be cut short, so
-`p j t` is the pour above. Each village keeps its game when you walk on, unless you've won it.
+`p j t` is the pour above. Only `restart`, which can't be undone, has to be spelled in full. Each
+village keeps its game when you walk on, unless you've won it.
 
 Commas join moves, as in `f j, p j t`, so you can type an opening in one go or paste a route from
 your journal. Each move is told and counts as one pour, and the square is shown once. If any part is
@@ -80,6 +81,8 @@ For any line that's typed, at any point in a sitting:
   scores as they were.
 - An allowed move is made and counts as one pour. Undo and restart give back the very positions
   that came before. `next` goes to the nearest village ahead that's still thirsty.
+- No command but undo or restart takes pours from an unwon game, and a line is only read as a
+  restart if it spells that word in full.
 - A line of several moves is made whole or not at all. If it's accepted, each part is the move that
   it would be by itself at that point, and counts as one pour. The game gains just those moves, in
   order, and is scored by the same rule as for one move.

@@ -1,4 +1,4 @@
-// Turns a line that the player typed into a command. Any word may be cut short.
+// Turns a line that the player typed into a command. Any word but "restart" may be cut short.
 import ./position { Move, Position }
 import ./villages { Village }
 
@@ -103,7 +103,10 @@ fn parse_part(text: Str, village: Village, position: Position) -> Command {
       :make(:serve(vessel_named(vessel, village), villager_named(villager, village)))
     (:undo, []) => :undo(1)
     (:undo, amount) if pours_in(amount) is some(pours) => :undo(pours)
-    (:restart, []) => :restart
+    (:restart, []) if first == "restart" => :restart
+    (:restart, []) => fail Misunderstood {
+      message: "To take back every pour, type restart in full.",
+    }
     (:hint, []) => :hint
     (:look, []) => :look
     (:next, []) => :next

@@ -162,10 +162,10 @@ fn shortenings(line: Str) -> List<Text> {
   lines
 }
 
-// "hint" is left out, since "h" means help.
+// "hint" is left out, since "h" means help, and so is "restart".
 test "cutting any of a line's words short doesn't change what it means" {
   village = villages.all[each(0..villages.all.size)]
-  others: List<Text> = ["undo 2 pours", "restart", "look", "next", "villages 3", "help", "quit"]
+  others: List<Text> = ["undo 2 pours", "look", "next", "villages 3", "help", "quit"]
   for line in village.start.candidate_moves().map(move => spelling(move, village)) + others {
     meaning = parse(line, village, village.start)
     misread = shortenings(line).first_where(short => {
@@ -175,4 +175,15 @@ test "cutting any of a line's words short doesn't change what it means" {
 
     expect misread == none
   }
+}
+
+test "restart has to be spelled in full, in capitals or not" {
+  expect read(each("restart", "RESTART", " Restart ", "restart,", "the restart")) == :restart
+
+  short = "restart"[..each(1..=6)]
+  expect read(each("{short}", short.upper_ascii(), ", the {short},")) fails Misunderstood {
+    message: "To take back every pour, type restart in full.",
+  }
+
+  expect read("{short} 2") fails Misunderstood { message: "Say it like this: restart" }
 }

@@ -93,9 +93,10 @@ test "undo and restart turn back the water, the growth and the count" {
   expect reply(2, each("undo", "restart", "f j, undo, undo")) == "You haven't poured anything yet."
 }
 
-test "a stray r takes back nothing" {
-  expect reply(2, "f j, p j t, r") == "To take back every pour, type restart in full."
-  expect reply(2, "f j, p j t, r, look") == reply(2, "f j, p j t, look")
+test "a stray r takes back nothing, whether the game is untouched, under way, lost or won" {
+  before = each("look", "f j, p j t", "f t", second_win)
+  expect reply(2, "{before}, r") == "To take back every pour, type restart in full."
+  expect reply(2, "{before}, r, look") == reply(2, "{before}, look")
 }
 
 test "a hint is the next move of a shortest win" {

@@ -56,6 +56,7 @@ test "no other command can share a line, whether or not it's well formed" {
     "undo 2",
     "undo all",
     "restart",
+    "r",
     "look",
     "next",
     "villages",
