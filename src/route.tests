@@ -50,6 +50,11 @@ test "a move after the win refuses the line, win and all" {
   expect refusal(1, "{first_win}, next") == "Move 8: Only moves can share a line."
 }
 
+test "a line that goes on past its win isn't answered as if it had won" {
+  expect refusal(2, "f j, p j t, f t, f t, s t, s j, f j")
+    == "Move 7: Move 6 would win, so end the line there. No move was made."
+}
+
 test "no other command can share a line, whether or not it's well formed" {
   other = each(
     "undo",
