@@ -170,3 +170,29 @@ test "a line does just what its moves do one by one, or else nothing" (
     }
   }
 }
+
+// Plays some of the best route, and then types more of it, up to all, with any other part after it.
+test "a refused line never says to walk on while someone is waiting" {
+  set_time_limit(120s)
+  number = each(1..=5)
+  village = villages.numbered(number)
+  var journey = Journey(number)
+  best = parts_for(:rest_of_win, journey)
+  others = village.start.candidate_moves().map(move => commands.spelling(move, village))
+    + (village.vessel_names + village.villager_names).map(name => "serve {name}")
+    + commands.Verb.all.map(verb => "{verb.name}")
+    + ["r", "dance"]
+  for made, next_move in best {
+    for end in made + 1..=best.size {
+      for other in others {
+        var tried = copy journey
+        said = tried.respond("{best[made..end].join(", ")}, {other}")
+        if tried == journey {
+          expect not said.contains("walk on") and not said.contains("Everyone")
+        }
+      }
+    }
+
+    _ = journey.respond(next_move)
+  }
+}
