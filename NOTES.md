@@ -17,7 +17,8 @@
 8. I'm told on the very move that a vessel becomes too big to brim, or that its size loses the game,
    whichever vessel it is. When I'm told that shrinking would save the game, the size is one that the
    vessel really had, it would save the game, and putting back the overflow alone wouldn't.
-9. A line that's refused, isn't understood or only asks for something leaves my game as it was.
+9. A line that's refused, isn't understood or only asks for something leaves my game, scores and
+   journal as they were.
 10. A best score is the fewest pours in which I really won that village, so it's never below par.
 11. Every line gets an answer. No search goes on forever.
 12. I'm never told that a vessel has outgrown its usefulness while there's still a way to win.
@@ -30,6 +31,7 @@
     moves typed one by one.
 18. A run never saves over a change that something else made to the journal before I typed my line.
 19. Only `undo`, or `restart` in full, takes pours from an unwon game.
+20. A refused line never tells me to walk on from a village where someone is waiting.
 
 ## Other rules
 - Every move counts toward par: a fill, a pour, an emptying and a serving are one pour each.
@@ -41,10 +43,11 @@
   as it stands at that point in the line. The reply tells what each move did, with any notices that
   it earned, and then has the square once, and the victory if there's one.
 - A line of moves is made whole or not at all. The reply to a refused one is "Move 2: " and the usual
-  message, for the first part that isn't understood or can't be made. A move after the winning one
-  can't be made, so that line wins nothing.
-- A part that begins with any other command gets "Only moves can share a line.", even if the rest of
-  it is wrong too, as in "village 13".
+  message, for the first part that isn't understood or can't be made.
+- Whatever part follows a line's winning move gets "Move 7: Move 6 would win, so end the line there.
+  No move was made." In a game that was won before the line, the first part gets its usual message.
+- Anywhere else, a part that begins with any other command gets "Only moves can share a line.", even
+  if the rest of it is wrong too, as in "village 13".
 - A part that's blank, or has only "the", is skipped and isn't numbered. A line with one part or none
   left is answered as it would be without its commas.
 - The spring is a source like any other. If it runs dry during a fill, the vessel keeps what it got.

@@ -27,7 +27,7 @@ village keeps its game when you walk on, unless you've won it.
 Commas join moves, as in `f j, p j t`, so you can type an opening in one go or paste a route from
 your journal. Each move is told and counts as one pour, and the square is shown once. If any part is
 wrong, none is made, and the reply names the first: "Move 1: The jug is empty." Only moves can share
-a line.
+a line, and a winning move has to be its last.
 
 ## The journal
 With `--journal FILE`, each change is saved before its reply, and the next run picks up where you
@@ -127,6 +127,7 @@ and is read back the same, is only tested.
   the loop that reads lines and prints replies.
 - The wording and order of the reply to a line of moves. Random lines are compared with the same
   moves typed one by one: the reply, the game, the scores and the journal's text.
+- That a refused line never tells you to walk on while someone is waiting.
 - Putting the answers into words and pictures, including the names and numbers in a vessel's notice
   or the "Hopeless" one, the order of the notices, the announcement of growth, "You pick up where
   you left off.", and the answer when travel goes nowhere. The replies to moves are compared with a

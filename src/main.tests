@@ -103,7 +103,9 @@ test "a refused line of moves writes nothing, even if its first moves win" with 
     _ = run_command("--journal j 2", input: "fill jug\n")
     before = disk_changes()
     run = run_command("--journal j", input: "p j t, f t, f t, s t, s j, f j\n")
-    expect run.stdout.ends_with("Move 6: Everyone here has been served. Type next to walk on.\n\n")
+    expect run.stdout.ends_with(
+      "Move 6: Move 5 would win, so end the line there. No move was made.\n\n"
+    )
     expect disk_changes() == before
   })
 }

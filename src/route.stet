@@ -5,7 +5,7 @@ import ./screen
 import ./solver { played }
 import ./villages { Village }
 
-// The first part that isn't understood or can't be made, counting from 1.
+// The first part that isn't understood, can't be made or follows the win, counting from 1.
 pub data BadMove { number: Int, message: Text }
 
 // Each part is read in the position that the ones before it lead to.
@@ -30,6 +30,8 @@ pub fn read(parts: [Text], village: Village, start: Position) -> List<Move> {
     invariant played(start, moves) == position
 
     number = at + 1
+    if at > 0 and position.is_won() { fail BadMove { number, message: screen.would_win(at) } }
+
     move = commands.parse_move(words, village, position) catch e {
       fail BadMove { number, message: e.message }
     }

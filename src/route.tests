@@ -44,10 +44,19 @@ test "a line with a bad move makes none of them, and names the first" {
   expect refusal(2, ",f j,, the ,fill, jug") == "Move 2: Say it like this: fill VESSEL"
 }
 
-test "a move after the win refuses the line, win and all" {
-  expect refusal(1, "{first_win}, f t") == "Move 8: {screen.already_won}"
+test "any part after the win refuses the line, win and all" {
+  after = each("f t", "s Ada", "next", "r", "dance", " , the, f t, dance")
+  expect refusal(1, "{first_win}, {after}")
+    == "Move 8: Move 7 would win, so end the line there. No move was made."
+  expect refusal(1, ", s t, {after}", earlier: first_win.trim_suffix(", s t"))
+    == "Move 2: Move 1 would win, so end the line there. No move was made."
+  expect refusal(1, "e t, {first_win}, {after}") == "Move 1: The thimble is empty."
+}
+
+test "in a game that's won already, a line's first part gets its usual refusal" {
   expect refusal(1, "f t, e t", earlier: first_win) == "Move 1: {screen.already_won}"
-  expect refusal(1, "{first_win}, next") == "Move 8: Only moves can share a line."
+  expect refusal(1, "next, f t", earlier: first_win) == "Move 1: Only moves can share a line."
+  expect refusal(1, "s Ada, f t", earlier: first_win) == "Move 1: Ada has already been served."
 }
 
 test "a line that goes on past its win isn't answered as if it had won" {
@@ -147,6 +156,11 @@ test "a line does just what its moves do one by one, or else nothing" (
     var first_refusal: Text? = none
     for step in steps {
       for words in parts_for(step, single) {
+        if single.progress.has_won_game(number) and not joined.progress.has_won_game(number) {
+          advice = "Move {parts.size} would win, so end the line there. No move was made."
+          first_refusal = first_refusal else "Move {parts.size + 1}: {advice}"
+        }
+
         parts.push(words)
         pours = single.progress.moves_in(number).size
         said = single.respond(words)

@@ -212,6 +212,11 @@ fn refusal(village: Village, position: Position, reason: Refusal) -> Text {
 
 pub const already_won = "Everyone here has been served. Type next to walk on."
 
+// A refused line wins nothing, so a part that follows its winning move gets this instead.
+pub fn would_win(move_number: Int) -> Text {
+  "Move {move_number} would win, so end the line there. No move was made."
+}
+
 pub fn hint(village: Village, game: Game) -> Text {
   route = game.best_route() else return hopeless(game)
   move = route.first() else return already_won
