@@ -366,3 +366,14 @@ test "whatever else touches the journal, a run only replaces what it last read o
     }
   })
 }
+
+const too_long = "That line is too long, so nothing was done. Type it in shorter pieces."
+
+test "a paste that the terminal has cut short isn't made in part" with scenarios {
+  with_game(() => {
+    paste = "f t" + ", pour thimble into jug, pour jug into thimble".repeat(100)
+    run = run_command("--journal j 2", input: "{paste[..4095]}\n")
+    expect read_file("j") == page("at 2")
+    expect run == CommandResult { stdout: "{run_command("2").stdout}{too_long}\n\n" }
+  })
+}
