@@ -54,6 +54,9 @@ pub fn Journey.respond(edit self, line: Str) -> Text {
     if was.is_unmoved_by(command) { identical(self, was) } else { is_obeyed(was, command, self) }
   }
 
+  // Nor does one that's long enough to have been cut short on its way.
+  claim if line.size > 4000 { identical(self, was) }
+
   // Asking to travel never changes the game unless it leads to another village.
   claim if commands.parse(line, was.village(), was.game.position()) returns command {
     if command is :next | :visit(_) and @number() == was.number() { identical(self, was) }

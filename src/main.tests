@@ -377,3 +377,26 @@ test "a paste that the terminal has cut short isn't made in part" with scenarios
     expect run == CommandResult { stdout: "{run_command("2").stdout}{too_long}\n\n" }
   })
 }
+
+// The limit is on the bytes as they arrive, which may be more or fewer than the line's characters.
+test "a line is refused as too long just when it has over 4,000 bytes" with scenarios {
+  set_time_limit(120s)
+  with_game(() => {
+    fillers: List<List<u8>> = [[' '], [','], [0xff], copy "é".bytes, copy ",p t j,p j t".bytes]
+    filler = each(fillers)
+    ending = each("\n", "\r\n", "")
+    size = each(4000, 4001)
+    start = each("f t", "restart ", "quit ", "")
+    var line = copy start.bytes
+    while line.size < size { line.extend(filler) }
+    line.truncate(size)
+
+    write_file("j", page("at 2\ngame 2: fill jug"))
+    run = run_command("--journal j", input: concat([line, ending]))
+    expect run.exit_code == 0 and run.stdout.contains(too_long) == (size > 4000)
+    if size > 4000 {
+      expect read_file("j") == page("at 2\ngame 2: fill jug")
+      expect run.stdout == "{run_command("--journal j").stdout}{too_long}\n\n"
+    }
+  })
+}
