@@ -48,6 +48,8 @@
   No move was made." In a game that was won before the line, the first part gets its usual message.
 - Anywhere else, a part that begins with any other command gets "Only moves can share a line.", even
   if the rest of it is wrong too, as in "village 13".
+- A line of more than 4,000 bytes is refused before anything in it is read, even if it's blank or is
+  `quit`. Its LF or CR LF isn't counted, and nor is a byte order mark at the very start of the input.
 - A part that's blank, or has only "the", is skipped and isn't numbered. A line with one part or none
   left is answered as it would be without its commas.
 - The spring is a source like any other. If it runs dry during a fill, the vessel keeps what it got.
@@ -104,4 +106,5 @@
   and blocks nobody once its run has ended or been killed.
 - Any trouble with the journal goes to standard error, names the file, and has exit status 2. If it's
   found at the start, nothing is printed on standard output.
-- With a win and 50 pours in every village, the start and each reply take under two seconds.
+- With a win and 50 pours in every village, the start and each reply take under two seconds, for any
+  line of up to 4,000 bytes.

@@ -29,6 +29,10 @@ your journal. Each move is told and counts as one pour, and the square is shown 
 wrong, none is made, and the reply names the first: "Move 1: The jug is empty." Only moves can share
 a line, and a winning move has to be its last.
 
+A line can have up to 4,000 bytes, not counting its ending. A longer one is refused whole, since a
+terminal may have cut it short, so paste a very long route in pieces. The journal's own lines can be
+of any length.
+
 ## The journal
 With `--journal FILE`, each change is saved before its reply, and the next run picks up where you
 stopped. Without it, no file is touched. The journal is text, so you can read your best routes:
@@ -79,6 +83,7 @@ For any puzzle, and not just for the twelve:
 For any line that's typed, at any point in a sitting:
 - A line that isn't understood, is refused or only asks for something leaves the game and the
   scores as they were.
+- So does a line of more than 4,000 bytes, whatever it holds.
 - An allowed move is made and counts as one pour. Undo and restart give back the very positions
   that came before. `next` goes to the nearest village ahead that's still thirsty.
 - No command but undo or restart takes pours from an unwon game, and a line is only read as a
@@ -124,7 +129,8 @@ and is read back the same, is only tested.
 - The lock, the messages, and what's in the journal after a kill, a power cut or a failing disk.
   Those faults are simulated at each file operation, and a script kills the real program.
 - Reading a line as a command, which includes cutting it at its commas and skipping the blanks, and
-  the loop that reads lines and prints replies.
+  the loop that reads lines and prints replies. That includes the reply to a line that's too long,
+  and that one of just 4,000 bytes is still read.
 - The wording and order of the reply to a line of moves. Random lines are compared with the same
   moves typed one by one: the reply, the game, the scores and the journal's text.
 - That a refused line never tells you to walk on while someone is waiting.
@@ -137,8 +143,9 @@ and is read back the same, is only tested.
 - That each village can be won, needs its enchantment, and starts with no vessel outgrown.
 - That replies are quick. In the twelve villages, a search for par or a hint meets at most 20,000
   positions, and each search for a warning at most 150,000. With a win and 50 pours in each
-  village that allows so many, the start and a reply take under two seconds. So does a line that
-  pours to and fro a thousand times.
+  village that allows so many, the start and a reply take under two seconds. That goes for lines of
+  up to 4,000 bytes: a script tries a full one that pours to and fro, and one that was picked for
+  its slow searches.
 - That no line crashes the game. Indexes and sums are checked at run time, and so is that a village
   can be won, as can each position that led to a winnable one. A check that failed would stop the
   program, and not give a wrong answer.

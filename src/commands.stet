@@ -2,6 +2,9 @@
 import ./position { Move, Position }
 import ./villages { Village }
 
+// A terminal drops all but the first 4,095 bytes of a line, and nothing shows that it has.
+const max_line_bytes = 4000
+
 pub type Count = Int where it >= 1
 
 pub type Command =
@@ -38,11 +41,17 @@ pub table Verb | usage: Str                 | purpose: Str {
 
 // Whether a move is allowed is left to the rules. The position only fills in a serving's other
 // half.
-pub fn parse(line: Str, village: Village, position: Position) -> Command {
+pub fn parse(line: [u8], village: Village, position: Position) -> Command {
   // A restart can't be undone, so no slip of the finger is taken for one.
-  claim if succeeds and result is :restart { is_just("restart", line) }
+  claim if succeeds and result is :restart { is_just("restart", line.utf8_lossy()) }
 
-  parts = parts_of(line)
+  if line.size > max_line_bytes {
+    fail Misunderstood {
+      message: "That line is too long, so nothing was done. Type it in shorter pieces.",
+    }
+  }
+
+  parts = parts_of(line.utf8_lossy())
   if parts.size > 1 { return :make_several(parts) }
   parse_part(parts.first() else "", village, position)
 }

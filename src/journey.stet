@@ -44,7 +44,7 @@ fn Journey.village(self) -> read Village {
 
 pub fn Journey.greeting(self) -> Text { "{screen.welcome}\n\n{screen.arrival(@number(), @game)}" }
 
-pub fn Journey.respond(edit self, line: Str) -> Text {
+pub fn Journey.respond(edit self, line: [u8]) -> Text {
   claim terminates
 
   // A line that isn't understood changes nothing.

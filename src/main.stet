@@ -26,7 +26,7 @@ fn play(take journal: JournalFile?, village: villages.Number?) {
   var journey = Journey.resumed(progress), input = io.stdin()
   answer(journey.greeting(), journey.progress, edit journal)
   while not journey.is_over and input.read_line() is some(line) {
-    reply = journey.respond(line.utf8_lossy())
+    reply = journey.respond(line)
     answer(reply, journey.progress, edit journal)
   }
 }

@@ -30,11 +30,29 @@ for line in 'village 12' 'village 9' villages undo 'empty pail' restart; do
   (ulimit -t 2; echo "$line" | "$PROGRAM" --journal j > out)
 done
 
-# So does a line of 1,001 moves.
+# So do 1,001 moves, the first 667 of which fill a line.
 cp full j
-line="fill thimble$(for _ in $(seq 500); do printf ', pour thimble pail, pour pail thimble'; done)"
-(ulimit -t 2; printf 'restart\n%s\n' "$line" | "$PROGRAM" --journal j 10 > out)
+to_and_fro() { for _ in $(seq "$1"); do printf ',p t p,p p t'; done; }
+printf 'restart\nf t%s\n%s\n' "$(to_and_fro 333)" "$(to_and_fro 167)" > lines
+(ulimit -t 2; "$PROGRAM" --journal j 10 < lines > out)
 grep -qF 'Pours: 1001, par 13.' out
+
+# A position is only searched once, so a slow line is one that keeps finding new ones. This is about
+# the slowest that a search for such lines turned up.
+cp full j
+line=$(tr '\n' , <<END
+f m,p m j,p j t,p j m,p t j,p m t,p j m,p t j,p m t,f m,p m j,p t m,p j t,p m j,p t m,p m j
+p t m,p j t,p m j,f m,p m j,p t m,p m j,p j t,p j t,p t j,p j m,p m t,p j m,p m t,f m,p m j
+p t m,p m j,p j t,p m j,f m,p m j,p t m,p m j,f m,p m t,p j m,p m t,p j t,p t j,p j m,p m t
+p j m,p m t,f m,p m j,p t m,p m j,p j t,p j t,p t j,p j m,p m t,p j m,p m t,f m,p m j,p t m
+p m j,p j t,p m j,f m,p m j,p t m,p m j,f m,p m t,p j m,p m t,p j m,p m j,p t m,p m j,p j t
+p m j,f m,p m j,p t m,p m j,p j t,e j,p m j,p t m,p m j,p t m,p m j,p j m,s j,p m j,p t m
+p m j,p t m,s t,p m t,p j m,p j t,p m j,p j t,f j,p j m,p t j,p j m,p m t,p j m,p j t,p m j
+p j t,p t j,p j m,p t j,s t,p j t,p m j,p j t,p t j,p j m
+END
+)
+(ulimit -t 2; printf 'restart\n%s\n' "$line" | "$PROGRAM" --journal j 12 > out)
+grep -qF 'Pours: 122, par 18.' out
 
 # A second run is refused while the first plays. Once that's killed, its last reply still stands.
 mkfifo commands replies

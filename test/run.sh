@@ -18,13 +18,19 @@ grep -qF 'thimble: "standard input"' errors
 
 # A line of 10 MB doesn't upset the game.
 { yes 'fill ' | tr -d '\n' | head -c 10000000; printf '\nfill thimble\n'; } | "$PROGRAM" > out
-grep -qF 'Say it like this: fill VESSEL' out
+grep -qF 'That line is too long' out
 grep -qF 'You draw 1 cup into the thimble.' out
 
-# Nor does one of two million moves, the last of which is refused.
+# Nor does one of two million moves.
 { printf 'f j, p j t'; yes ',p t j,p j t' | head -n 1000000 | tr -d '\n'; echo ',e x'; } > line
 "$PROGRAM" 2 < line > out
-grep -qF 'Move 2000003: Name a vessel there' out
+grep -qF 'That line is too long' out
+
+# A line of 4,000 bytes is read to its last move.
+{ printf 'f j, p j t'; yes ',p t j,p j t' | head -n 332 | tr -d '\n'; echo ',  e x'; } > line
+test "$(wc -c < line)" -eq 4001
+"$PROGRAM" 2 < line > out
+grep -qF 'Move 667: Name a vessel there' out
 
 # Plays every village by its hints. Each command waits for the reply to the last one, so this also
 # shows that replies aren't held back in a buffer.
