@@ -661,3 +661,259 @@ test "a pasted route is scored and kept in the journal" with scenarios {
       """)
   })
 }
+
+test "only restart in full takes back every pour" with scenarios {
+  scenarios.run(main.main, autostart: false, () => {
+    expect_replies("2", ["r", "f j", "p j t", "R", "restar", "undo", "Restart"], """
+      {nether_puddle}
+
+        thimble  0 of 3  [...]   grows by 1
+        jug      0 of 4  [....]
+        Spring: 7 cups. Pours: 0, par 6.
+        Dunstan wants 1, Edith wants 5.
+
+      To take back every pour, type restart in full.
+
+      You draw 4 cups into the jug.
+        thimble  0 of 3  [...]   grows by 1
+        jug      4 of 4  [~~~~]
+        Spring: 3 cups. Pours: 1, par 6.
+        Dunstan wants 1, Edith wants 5.
+
+      You pour 3 cups from the jug into the thimble.
+      The thimble brims, shivers, and grows from 3 to 4 cups!
+        thimble  3 of 4  [~~~.]  grows by 1
+        jug      1 of 4  [~...]
+        Spring: 3 cups. Pours: 2, par 6.
+        Dunstan wants 1, Edith wants 5.
+
+      To take back every pour, type restart in full.
+
+      To take back every pour, type restart in full.
+
+      You take back 1 pour.
+        thimble  0 of 3  [...]   grows by 1
+        jug      4 of 4  [~~~~]
+        Spring: 3 cups. Pours: 1, par 6.
+        Dunstan wants 1, Edith wants 5.
+
+      You take back 1 pour.
+        thimble  0 of 3  [...]   grows by 1
+        jug      0 of 4  [....]
+        Spring: 7 cups. Pours: 0, par 6.
+        Dunstan wants 1, Edith wants 5.
+      """)
+  })
+}
+
+test "a stray r leaves the journal's game to be picked up" with scenarios {
+  scenarios.run(main.main, autostart: false, () => {
+    expect_replies("--journal j 2", ["f j, p j t", "r", "res,", "f t, r"], """
+      {nether_puddle}
+
+        thimble  0 of 3  [...]   grows by 1
+        jug      0 of 4  [....]
+        Spring: 7 cups. Pours: 0, par 6.
+        Dunstan wants 1, Edith wants 5.
+
+      You draw 4 cups into the jug.
+      You pour 3 cups from the jug into the thimble.
+      The thimble brims, shivers, and grows from 3 to 4 cups!
+        thimble  3 of 4  [~~~.]  grows by 1
+        jug      1 of 4  [~...]
+        Spring: 3 cups. Pours: 2, par 6.
+        Dunstan wants 1, Edith wants 5.
+
+      To take back every pour, type restart in full.
+
+      To take back every pour, type restart in full.
+
+      Move 2: Only moves can share a line.
+      """)
+
+    expect_replies("--journal j", ["undo"], """
+      {nether_puddle}
+
+      You pick up where you left off.
+        thimble  3 of 4  [~~~.]  grows by 1
+        jug      1 of 4  [~...]
+        Spring: 3 cups. Pours: 2, par 6.
+        Dunstan wants 1, Edith wants 5.
+
+      You take back 1 pour.
+        thimble  0 of 3  [...]   grows by 1
+        jug      4 of 4  [~~~~]
+        Spring: 3 cups. Pours: 1, par 6.
+        Dunstan wants 1, Edith wants 5.
+      """)
+  })
+}
+
+test "a line that goes on past its win gets no score" with scenarios {
+  scenarios.run(main.main, autostart: false, () => {
+    expect_replies(
+      "2",
+      [
+        "f j, p j t, f t, f t, s t, s j, f j",
+        "f j, p j t, f t, f t, s t, s j, next",
+        "villages",
+        "f j, p j t, f t, f t, s t, s j",
+        "f j, f t",
+      ],
+      """
+        {nether_puddle}
+
+          thimble  0 of 3  [...]   grows by 1
+          jug      0 of 4  [....]
+          Spring: 7 cups. Pours: 0, par 6.
+          Dunstan wants 1, Edith wants 5.
+
+        Move 7: Move 6 would win, so end the line there. No move was made.
+
+        Move 7: Move 6 would win, so end the line there. No move was made.
+
+           1  Little Dripping  par 7
+        >  2  Nether Puddle    par 6
+           3  Twice Brewed     par 7
+        {later_villages}
+
+        You draw 4 cups into the jug.
+        You pour 3 cups from the jug into the thimble.
+        The thimble brims, shivers, and grows from 3 to 4 cups!
+        You draw 1 cup into the thimble.
+        The thimble brims, shivers, and grows from 4 to 5 cups!
+        You draw 1 cup into the thimble.
+        The thimble brims, shivers, and grows from 5 to 6 cups!
+        Edith takes exactly 5 cups, and thanks you.
+        The thimble has stopped growing.
+        With 2 cups left it can never brim again, though it can still hold water.
+        Dunstan takes exactly 1 cup, and thanks you.
+          thimble  0 of 6  [......]  grows by 1
+          jug      0 of 4  [....]
+          Spring: 1 cup. Pours: 6, par 6.
+          Everyone is served.
+
+        Nether Puddle is served, in 6 pours. That's par: it can't be done in fewer.
+        You leave the thimble in the square. The sparrows are bathing in it.
+        Type next to walk on, or restart to try again.
+
+        Move 1: Everyone here has been served. Type next to walk on.
+        """,
+    )
+  })
+}
+
+test "any part after the win is blamed, unless an earlier one is bad" with scenarios {
+  scenarios.run(main.main, autostart: false, () => {
+    expect_replies(
+      "2",
+      [
+        "f j, p j t, f t, f t, s t",
+        "s j, , serve Dunstan, f j",
+        "s j, dance",
+        "dance, s j",
+        "s j,",
+      ],
+      """
+        {nether_puddle}
+
+          thimble  0 of 3  [...]   grows by 1
+          jug      0 of 4  [....]
+          Spring: 7 cups. Pours: 0, par 6.
+          Dunstan wants 1, Edith wants 5.
+
+        You draw 4 cups into the jug.
+        You pour 3 cups from the jug into the thimble.
+        The thimble brims, shivers, and grows from 3 to 4 cups!
+        You draw 1 cup into the thimble.
+        The thimble brims, shivers, and grows from 4 to 5 cups!
+        You draw 1 cup into the thimble.
+        The thimble brims, shivers, and grows from 5 to 6 cups!
+        Edith takes exactly 5 cups, and thanks you.
+        The thimble has stopped growing.
+        With 2 cups left it can never brim again, though it can still hold water.
+          thimble  0 of 6  [......]  can't brim again
+          jug      1 of 4  [~...]
+          Spring: 1 cup. Pours: 5, par 6.
+          Dunstan wants 1.
+
+        Move 2: Move 1 would win, so end the line there. No move was made.
+
+        Move 2: Move 1 would win, so end the line there. No move was made.
+
+        Move 1: I don't know that command. Type help for the list.
+
+        Dunstan takes exactly 1 cup, and thanks you.
+          thimble  0 of 6  [......]  grows by 1
+          jug      0 of 4  [....]
+          Spring: 1 cup. Pours: 6, par 6.
+          Everyone is served.
+
+        Nether Puddle is served, in 6 pours. That's par: it can't be done in fewer.
+        You leave the thimble in the square. The sparrows are bathing in it.
+        Type next to walk on, or restart to try again.
+        """,
+    )
+  })
+}
+
+const to_and_fro = ", pour thimble into jug, pour jug into thimble"
+
+test "a line of over 4,000 bytes is refused, and play goes on" with scenarios {
+  scenarios.run(main.main, autostart: false, () => {
+    paste = "f t{to_and_fro.repeat(100)}"
+    expect_replies(
+      "2",
+      [paste[..4095], "fill jug".pad_end(4001), "look", "fill jug".pad_end(4000)],
+      """
+        {nether_puddle}
+
+          thimble  0 of 3  [...]   grows by 1
+          jug      0 of 4  [....]
+          Spring: 7 cups. Pours: 0, par 6.
+          Dunstan wants 1, Edith wants 5.
+
+        That line is too long, so nothing was done. Type it in shorter pieces.
+
+        That line is too long, so nothing was done. Type it in shorter pieces.
+
+          thimble  0 of 3  [...]   grows by 1
+          jug      0 of 4  [....]
+          Spring: 7 cups. Pours: 0, par 6.
+          Dunstan wants 1, Edith wants 5.
+
+        You draw 4 cups into the jug.
+          thimble  0 of 3  [...]   grows by 1
+          jug      4 of 4  [~~~~]
+          Spring: 3 cups. Pours: 1, par 6.
+          Dunstan wants 1, Edith wants 5.
+        """,
+    )
+  })
+}
+
+test "a route that's too long to paste is still read from the journal" with scenarios {
+  scenarios.run(main.main, autostart: false, () => {
+    route = "fill thimble{to_and_fro.repeat(100)}"
+    write_file("j", "The Growing Thimble journal\nat 2\ngame 2: {route}\nend\n")
+    expect_replies("--journal j", [route, "undo 201"], """
+      {nether_puddle}
+
+      You pick up where you left off.
+        thimble  3 of 4  [~~~.]  grows by 1
+        jug      0 of 4  [....]
+        Spring: 4 cups. Pours: 201, par 6.
+        Dunstan wants 1, Edith wants 5.
+      Hopeless: there's enough water, but no way at all to measure it out.
+      Undo 201 pours to have a chance again, or restart.
+
+      That line is too long, so nothing was done. Type it in shorter pieces.
+
+      You take back 201 pours.
+        thimble  0 of 3  [...]   grows by 1
+        jug      0 of 4  [....]
+        Spring: 7 cups. Pours: 0, par 6.
+        Dunstan wants 1, Edith wants 5.
+      """)
+  })
+}
