@@ -88,13 +88,9 @@ pub fn JournalFile.keep(edit self, progress: Progress) {
   }
 
   if @saved == progress { return }
-
-  // A link may have been replaced since it was followed, so both names count.
-  has_changed = (@has_changed_at(@path) or @has_changed_at(@name)) catch e {
+  @check_unchanged() catch io.Error(e) {
     fail Trouble { name: @name, problem: :cannot_save(e.reason) }
   }
-
-  if has_changed { fail Trouble { name: @name, problem: :changed } }
 
   text = journal.encode(progress)
   io.save(@path, text) catch e {
@@ -108,14 +104,23 @@ pub fn JournalFile.keep(edit self, progress: Progress) {
   @saved = progress
 }
 
-// True if something is there besides what this run last read or saved. The lock only keeps out
-// other runs, and only while its file lasts.
-fn JournalFile.has_changed_at(self, path: Path) -> Bool {
+// The lock only keeps out other runs, and only while its file lasts.
+fn JournalFile.check_unchanged(self) {
+  known = @saved.map(progress => journal.encode(progress))
+
+  // A link may have been replaced since it was followed, so both names count.
+  if holds_other_than(known, @path) or holds_other_than(known, @name) {
+    fail Trouble { name: @name, problem: :changed }
+  }
+}
+
+// A file that's missing holds nothing that a save could lose.
+fn holds_other_than(known: Text?, path: Path) -> Bool {
   stat = io.stat(path) else return false
-  known = journal.encode(@saved else return true)
+  text = known else return true
 
   // Reading a pipe could wait forever, and a huge file needn't be read.
-  stat.kind != :file or stat.size != known.size or io.read(path) != known.bytes
+  stat.kind != :file or stat.size != text.size or io.read(path) != text.bytes
 }
 
 // A save can fail at its last sync, when the new file has already taken the journal's place.
