@@ -1,9 +1,9 @@
 # Notes
 
 ## Open questions
-- Should a line of several moves give the notices about vessels? The ticket on commas asks only for
-  the lines that tell what each move did, but rule 8 says that I'm told on the very move. For now
-  rule 8 stands, and each notice follows the move that earned it.
+- Should a refused line say "Dunstan has already been served." when it's only an earlier part of that
+  line that would have served him? In village 2, `f j, p j t, s j, s Dunstan` does, and he's still
+  waiting. It doesn't say to walk on, so for now it stays.
 
 ## Rules that must always hold
 1. No cup of water appears or vanishes, even when a vessel grows.
@@ -40,8 +40,8 @@
   to Dunstan" works too, but "serve t Dunstan" names the thimble. A move that has either word
   anywhere else is refused. "the" is ignored wherever it stands, if it's spelled in full.
 - Commas separate moves, which are made from left to right. A serving with one name goes by the water
-  as it stands at that point in the line. The reply tells what each move did, with any notices that
-  it earned, and then has the square once, and the victory if there's one.
+  as it stands at that point in the line. The reply tells what each move did, and each notice
+  follows the move that earned it, in mid-line too. Then comes the square, once, and any victory.
 - A line of moves is made whole or not at all. The reply to a refused one is "Move 2: " and the usual
   message, for the first part that isn't understood or can't be made.
 - Whatever part follows a line's winning move gets "Move 7: Move 6 would win, so end the line there.

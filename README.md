@@ -87,7 +87,8 @@ For any line that's typed, at any point in a sitting:
 - An allowed move is made and counts as one pour. Undo and restart give back the very positions
   that came before. `next` goes to the nearest village ahead that's still thirsty.
 - No command but undo or restart takes pours from an unwon game, and a line is only read as a
-  restart if it spells that word in full.
+  restart if its one word is "restart" in full. Finding a line's words, and which lines mean undo,
+  are only tested.
 - A line of several moves is made whole or not at all. If it's accepted, each part is the move that
   it would be by itself at that point, and counts as one pour. The game gains just those moves, in
   order, and is scored by the same rule as for one move.
@@ -112,8 +113,8 @@ For any journal:
   village that you're in, and has a score that's no longer.
 - Setting up a sitting from a saved village, scores and games changes none of them.
 - Saving comes before each reply is printed, and writes nothing if nothing has changed.
-- Before each save, the file has been found missing, or read and found to hold just the text of the
-  progress that this run last read or saved.
+- A change is only saved once the file has been found missing, or has been read again and found to
+  hold just the text of the progress that this run last read or saved.
 
 It isn't proved that you get your progress back. That the right progress goes into the right file,
 and is read back the same, is only tested.

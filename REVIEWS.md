@@ -73,3 +73,7 @@ No bug found. The five points above are still open, and weren't tried again.
    each, into `--journal j 2 > /dev/full`. Both moves are saved, and only when the input ends does
    the program stop, with "The program couldn't write its standard output." and exit status 101.
    Nothing is lost, but neither README.md nor NOTES.md says what should happen.
+
+## Since those reviews
+The ticket "A lost win, a wiped game and two misleading replies" settled points 1, 2, 5, 6 and 7.
+Points 3, 4 and 8 are still open.
