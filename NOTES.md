@@ -1,37 +1,31 @@
 # Notes
 
-## Open questions
-- Should a refused line say "Dunstan has already been served." when it's only an earlier part of that
-  line that would have served him? In village 2, `f j, p j t, s j, s Dunstan` does, and he's still
-  waiting. It doesn't say to walk on, so for now it stays.
-
 ## Rules that must always hold
 1. No cup of water appears or vanishes, even when a vessel grows.
 2. A pour stops exactly when its source is empty or its receiver is full.
 3. An enchanted vessel grows each time I fill it to the brim, and at no other time. An ordinary one
    never grows, and nothing ever shrinks.
 4. A villager is served once, with exactly the amount that they asked for.
-5. I'm never told that a position is hopeless while there's still a way to win.
-6. Par can be made, and can't be beaten.
-7. A vessel that I'm told can never brim again never does.
-8. I'm told on the very move that a vessel becomes too big to brim, or that its size loses the game,
-   whichever vessel it is. When I'm told that shrinking would save the game, the size is one that the
-   vessel really had, it would save the game, and putting back the overflow alone wouldn't.
-9. A line that's refused, isn't understood or only asks for something leaves my game, scores and
-   journal as they were.
-10. A best score is the fewest pours in which I really won that village, so it's never below par.
-11. Every line gets an answer. No search goes on forever.
-12. I'm never told that a vessel has outgrown its usefulness while there's still a way to win.
-13. Asking to travel never changes my game unless it takes me to another village.
-14. Stopping and starting again on a journal gives back the same village, scores, games and pours to
-    undo. No change that I've had a reply to is lost, even if the program is killed.
-15. No file can give me a position or a score that legal moves don't reach.
-16. What I do in one village never changes another's unwon game or score.
-17. An accepted line of moves leaves the same position, pours to undo, score and journal as those
+5. While there's still a way to win, I'm never told that the position is hopeless, or that a vessel
+   has outgrown its usefulness.
+6. Par can be made, and can't be beaten. A best score is the fewest pours in which I really won that
+   village.
+7. I'm told on the very move that a vessel becomes too big to brim, or that its size loses the game,
+   whichever vessel it is. What I'm told is true. One that can never brim again never does. If
+   shrinking is said to save the game, the size is one that the vessel really had, it would save the
+   game, and putting back the overflow alone wouldn't.
+8. Every line gets an answer. No search goes on forever.
+9. A line leaves my game, scores and journal as they were if it's refused, isn't understood, only
+   asks for something, or asks to travel and takes me to no other village.
+10. Only `undo`, or `restart` in full, takes pours from an unwon game. What I do in one village never
+    changes another's unwon game or score.
+11. An accepted line of moves leaves the same position, pours to undo, score and journal as those
     moves typed one by one.
-18. A run never saves over a change that something else made to the journal before I typed my line.
-19. Only `undo`, or `restart` in full, takes pours from an unwon game.
-20. A refused line never tells me to walk on from a village where someone is waiting.
+12. A refused line never tells me to walk on from a village where someone is waiting.
+13. Stopping and starting again on a journal gives back the same village, scores, games and pours to
+    undo. No change that I've had a reply to is lost, even if the program is killed.
+14. No file can give me a position or a score that legal moves don't reach.
+15. A run never saves over a change that something else made to the journal before I typed my line.
 
 ## Other rules
 - Every move counts toward par: a fill, a pour, an emptying and a serving are one pour each.
@@ -43,7 +37,8 @@
   as it stands at that point in the line. The reply tells what each move did, and each notice
   follows the move that earned it, in mid-line too. Then comes the square, once, and any victory.
 - A line of moves is made whole or not at all. The reply to a refused one is "Move 2: " and the usual
-  message, for the first part that isn't understood or can't be made.
+  message, for the first part that isn't understood or can't be made. That message speaks of the game
+  at that point in the line, so `f j, f j` gets "Move 2: The jug is already full."
 - Whatever part follows a line's winning move gets "Move 7: Move 6 would win, so end the line there.
   No move was made." In a game that was won before the line, the first part gets its usual message.
 - Anywhere else, a part that begins with any other command gets "Only moves can share a line.", even
@@ -103,7 +98,11 @@
   now.
 - A second run on a journal that's being played is refused at once as "in use", even through a
   symbolic link. The lock is held on an empty FILE.lock beside the journal. That file stays there,
-  and blocks nobody once its run has ended or been killed.
+  and the lock ends with its run, even one that's killed.
+- FILE.lock is made for its owner alone, so a journal is for one account.
+- A hard link to a journal in play isn't "in use", and becomes a separate journal at the first save.
+- If the output can't be written, moves are still made and saved, and the run ends with exit status
+  101. But if its reader has gone away, as after `| head`, the run stops with 141.
 - Any trouble with the journal goes to standard error, names the file, and has exit status 2. If it's
   found at the start, nothing is printed on standard output.
 - With a win and 50 pours in every village, the start and each reply take under two seconds, for any
