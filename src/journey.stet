@@ -8,18 +8,12 @@ import ./screen
 import ./solver { played }
 import ./villages { Village }
 
-part proofs/journey
+part specs/journey, proofs/journey
 
 pub type Journey { pub readonly progress: Progress, game: Game, pub readonly is_over: Bool = false }
   // The game in hand is the one that's recorded for this village.
   claim @game.start() == villages.numbered(@progress.number).start
   claim @game.moves == @progress.moves_in(@progress.number)
-
-// No score is below the par that any game in that village gives.
-pub proof fn scores_never_beat_par(progress: Progress, number: villages.Number, game: Game) {
-  require game.start() == villages.numbered(number).start
-  claim if progress.bests.get(number) is some(best) { game.par() is some(par) and par <= best.size }
-}
 
 pub fn Journey.new(number: villages.Number) -> Journey {
   claim result.number() == number and result.is_just_arrived()
@@ -100,115 +94,6 @@ pub fn Journey.respond(edit self, line: [u8]) -> Text {
       "Goodbye."
     }
   }
-}
-
-spec fn Journey.is_shown_in(self, reply: Str) -> Bool {
-  reply.contains(screen.square(@village(), @game))
-}
-
-// True if the reply has the warnings of the game as it stood after each pour since those.
-spec fn Journey.is_warned_in(self, reply: Str, earlier_pours: Int) -> Bool {
-  every pours in earlier_pours + 1..=@game.pours() {
-    any then: Game {
-      is_stage_of(@game, pours, then)
-        and every warning in screen.warnings(@village(), then) { reply.contains(warning) }
-    }
-  }
-}
-
-spec fn is_stage_of(game: Game, pours: Int, then: Game) -> Bool {
-  0 < pours <= game.pours() and then.start() == game.start() and then.moves == game.moves[..pours]
-}
-
-spec fn spares_other_villages(was: Journey, now: Journey) -> Bool {
-  every other: villages.Number {
-    if other != was.number() {
-      now.progress.moves_in(other) == was.progress.moves_in(other)
-        and now.progress.bests.get(other) == was.progress.bests.get(other)
-    }
-  }
-}
-
-spec fn keeps_every_pour(was: Journey, now: Journey) -> Bool {
-  every number: villages.Number {
-    is_win(number, was.progress.moves_in(number))
-      or was.progress.moves_in(number).is_prefix_of(now.progress.moves_in(number))
-  }
-}
-
-// True if the command is refused, only asks for something, or has nowhere else to go.
-spec fn Journey.is_unmoved_by(self, command: Command) -> Bool {
-  match command {
-    :make(move) => @game.position().is_won() or @game.position().refusal(move) is not none
-    :make_several(parts) => route.read(parts, @village(), @game.position()) fails
-    :undo(pours) => pours > @game.pours()
-    :restart => @game.pours() == 0
-    :hint | :look | :list_villages | :help => true
-    :next => @is_in_last_thirsty_village()
-    :visit(number) => number == @number()
-    :quit => false
-  }
-}
-
-spec fn Journey.is_in_last_thirsty_village(self) -> Bool {
-  not @progress.bests.has(@number())
-    and every other: villages.Number { other == @number() or @progress.bests.has(other) }
-}
-
-// What any other command does, and what it leaves alone.
-spec fn is_obeyed(was: Journey, command: Command, now: Journey) -> Bool {
-  now.is_over == (was.is_over or command is :quit)
-    and (command is :next | :visit(_) or now.number() == was.number())
-    and if command is :make(_) | :make_several(_) and now.game.position().is_won() {
-      is_scored(was, now)
-    } else {
-      now.progress.bests == was.progress.bests
-    }
-    and match command {
-      :make(move) => was.game.position().after(move) == now.game.position()
-        and now.game.moves == was.game.moves + [move]
-        and is_rewound(now.game, 1, was.game)
-      :make_several(parts) => route.read(parts, was.village(), was.game.position()) returns moves
-        and now.game.moves == was.game.moves + moves
-        and is_rewound(now.game, parts.size, was.game)
-      :undo(pours) => is_rewound(was.game, pours, now.game)
-      :restart => is_rewound(was.game, was.game.pours(), now.game)
-      :next => now.number() == was.next_village() and keeps_unwon_games(was, now)
-      :visit(number) => now.number() == number and keeps_unwon_games(was, now)
-      :quit | :hint | :look | :list_villages | :help => now.game == was.game
-    }
-}
-
-// A win is kept unless an earlier one was as short, and no other village's score changes.
-spec fn is_scored(was: Journey, now: Journey) -> Bool {
-  kept = now.progress.bests.get(now.number())
-  (if was.progress.bests.get(now.number()) is some(best) and best.size <= now.game.pours() {
-    kept == best
-  } else {
-    kept == now.game.moves
-  })
-    and every other: villages.Number {
-      other == now.number() or now.progress.bests.get(other) == was.progress.bests.get(other)
-    }
-}
-
-// Each village has the game that it had, unless that was won, and then it starts afresh.
-spec fn keeps_unwon_games(was: Journey, now: Journey) -> Bool {
-  every number: villages.Number {
-    if is_win(number, was.progress.moves_in(number)) {
-      now.progress.moves_in(number).is_empty()
-    } else {
-      now.progress.moves_in(number) == was.progress.moves_in(number)
-    }
-  }
-}
-
-// True if `shorter` is `longer` without that many of its last pours.
-spec fn is_rewound(longer: Game, pours: Int, shorter: Game) -> Bool {
-  pours >= 0
-    and shorter.pours() == longer.pours() - pours
-    and shorter.moves == longer.moves[..shorter.pours()]
-    and every at in 0..=shorter.pours() { shorter.position_after(at) == longer.position_after(at) }
 }
 
 spec fn Journey.is_just_arrived(self) -> Bool {
@@ -344,11 +229,6 @@ fn Journey.next_village(self) -> villages.Number {
   ahead = List.filled_by(villages.count, steps => (@number() + steps) % villages.count + 1)
   prove every other: villages.Number { ahead[@steps_to(other) - 1] == other }
   ahead.first_where(number => not @progress.bests.has(number)) else ahead[0]
-}
-
-// How far along the road a village is. This one is a whole round away.
-spec fn Journey.steps_to(self, number: villages.Number) -> Int {
-  if number > @number() { number - @number() } else { number + villages.count - @number() }
 }
 
 fn Journey.visit(edit self, number: villages.Number) -> Text {
