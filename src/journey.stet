@@ -41,35 +41,29 @@ pub fn Journey.greeting(self) -> Text { "{screen.welcome}\n\n{screen.arrival(@nu
 pub fn Journey.respond(edit self, line: [u8]) -> Text {
   claim terminates
 
-  // A line that isn't understood changes nothing.
   spec was = old self
-  claim if commands.parse(line, was.village(), was.game.position()) fails { identical(self, was) }
-  claim if commands.parse(line, was.village(), was.game.position()) returns command {
-    if was.is_unmoved_by(command) { identical(self, was) } else { is_obeyed(was, command, self) }
+  spec typed = commands.parse(line, was.village(), was.game.position()) catch _ { none }
+
+  // A command is obeyed, if there's anything to do. Any other line changes nothing.
+  claim if typed is some(command) and not was.is_unmoved_by(command) {
+    is_obeyed(was, command, self)
+  } else {
+    identical(self, was)
   }
 
-  // Nor does one that's long enough to have been cut short on its way.
+  // A line that's long enough to have been cut short on its way changes nothing, whatever it holds.
   claim if line.size > 4000 { identical(self, was) }
 
   // Asking to travel never changes the game unless it leads to another village.
-  claim if commands.parse(line, was.village(), was.game.position()) returns command {
-    if command is :next | :visit(_) and @number() == was.number() { identical(self, was) }
-  }
+  claim if typed is some(:next | :visit(_)) and @number() == was.number() { identical(self, was) }
+
+  // Only undo or restart takes pours from an unwon game.
+  claim typed is some(:undo(_) | :restart) or keeps_every_pour(was, self)
 
   // Nothing that's done in one village changes another's game or score.
   claim spares_other_villages(was, self)
 
-  // Only undo or restart takes pours from an unwon game.
-  claim if commands.parse(line, was.village(), was.game.position()) returns command {
-    command is :undo(_) | :restart or keeps_every_pour(was, self)
-  }
-
-  // Each warning that a move has earned is in the reply.
-  claim if @number() == was.number() and @game.pours() > was.game.pours() {
-    every warning in screen.warnings(@village(), @game) { result.contains(warning) }
-  }
-
-  // So is each that was earned earlier in the line.
+  // Each warning that any of the line's moves has earned is in the reply.
   claim if @number() == was.number() { @is_warned_in(result, was.game.pours()) }
 
   // When the game changes, the reply has the square as it stands afterward. An earlier square could
@@ -101,35 +95,12 @@ spec fn Journey.is_just_arrived(self) -> Bool {
 }
 
 fn Journey.make(edit self, move: Move) -> Text {
-  spec was = old self
-  claim if was.is_unmoved_by(:make(move)) {
-    identical(self, was)
-  } else {
-    is_obeyed(was, :make(move), self) and @is_shown_in(result)
-  }
-
-  claim spares_other_villages(was, self) and @is_warned_in(result, was.game.pours())
-  claim if @game.pours() > was.game.pours() {
-    every warning in screen.warnings(@village(), @game) { result.contains(warning) }
-  }
-
   if screen.objection(@village(), @game.position(), move) is some(message) { return message }
   @play([move])
 }
 
 fn Journey.make_several(edit self, parts: [Text]) -> Text {
   proved require parts.size > 0
-  spec was = old self
-  claim if was.is_unmoved_by(:make_several(parts)) {
-    identical(self, was)
-  } else {
-    is_obeyed(was, :make_several(parts), self) and @is_shown_in(result)
-  }
-
-  claim spares_other_villages(was, self) and @is_warned_in(result, was.game.pours())
-  claim if @game.pours() > was.game.pours() {
-    every warning in screen.warnings(@village(), @game) { result.contains(warning) }
-  }
 
   moves = route.read(parts, @village(), @game.position()) catch e {
     return "Move {e.number}: {e.message}"
@@ -152,40 +123,35 @@ fn Journey.play(edit self, moves: [Move]) -> Text {
 
   claim @number() == was.number() and spares_other_villages(was, self)
   claim @is_shown_in(result) and @is_warned_in(result, was.game.pours())
-  claim every warning in screen.warnings(@village(), @game) { result.contains(warning) }
 
   proof agrees_with_its_moves(@number(), @game)
   village = @village()
-  var parts = List<Text>()
+  var passages = List<Text>()
   for at, move in moves {
     invariant @game.moves == was.game.moves + moves[..at] and is_rewound(@game, at, was.game)
     invariant played(was.game.position(), moves[..at]) == @game.position()
     invariant stops_at_a_win(@game)
-    invariant if at > 0 {
-      every warning in screen.warnings(village, @game) { parts.has(warning) }
-    }
-
     invariant every pours in was.game.pours() + 1..=@game.pours() {
       any then: Game {
         is_stage_of(@game, pours, then)
-          and every warning in screen.warnings(village, then) { parts.has(warning) }
+          and every warning in screen.warnings(village, then) { passages.has(warning) }
       }
     }
 
     before = copy @game.position()
     @game.make(move) catch _ { panic("each move is allowed") }
-    parts.push(screen.narration(village, move, before, @game.position()))
-    parts.append(screen.warnings(village, @game))
+    passages.push(screen.narration(village, move, before, @game.position()))
+    passages.append(screen.warnings(village, @game))
   }
 
   @progress.record(@game)
-  parts.push(screen.square(village, @game))
+  passages.push(screen.square(village, @game))
   if @game.position().is_won() {
-    parts.push("\n{screen.victory(village, @game)}\n{screen.way_onward(@progress)}")
+    passages.push("\n{screen.victory(village, @game)}\n{screen.way_onward(@progress)}")
   }
 
-  proof joined_has_each(parts, "\n")
-  parts.join("\n")
+  proof joined_has_each(passages, "\n")
+  passages.join("\n")
 }
 
 fn Journey.undo(edit self, pours: Int) -> Text {
@@ -197,8 +163,8 @@ fn Journey.undo(edit self, pours: Int) -> Text {
     is_rewound(was.game, pours, @game) and @progress.bests == was.progress.bests
   }
 
-  claim @game.pours() <= (old self).game.pours()
-  claim if @game != (old self).game { @is_shown_in(result) }
+  claim @game.pours() <= was.game.pours()
+  claim if @game != was.game { @is_shown_in(result) }
 
   if @game.pours() == 0 { return "You haven't poured anything yet." }
   if pours > @game.pours() { return "You've only made {screen.pours(@game.pours())}." }

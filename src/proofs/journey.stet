@@ -1,15 +1,15 @@
-// Why a reply that's joined from parts leaves none of them out.
+// Why a reply that's joined from passages leaves none of them out.
 part of journey
 
-proof fn joined_has_each(parts: [[u8]], separator: [u8]) {
-  claim every part in parts { parts.join(separator).contains(part) }
+proof fn joined_has_each(passages: [[u8]], separator: [u8]) {
+  claim every passage in passages { passages.join(separator).contains(passage) }
 
-  if parts.size > 1 {
-    spec front = parts[..parts.size - 1]
+  if passages.size > 1 {
+    spec front = passages[..passages.size - 1]
     joined_has_each(front, separator)
     prove appears_at(
-      parts.join(separator),
-      parts[parts.size - 1],
+      passages.join(separator),
+      passages[passages.size - 1],
       front.join(separator).size + separator.size,
     )
   }

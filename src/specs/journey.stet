@@ -112,8 +112,12 @@ spec fn Journey.is_warned_in(self, reply: Str, earlier_pours: Int) -> Bool {
   }
 }
 
+// True if `then` is the game as it stood after that many pours. The last stage is the game itself.
 spec fn is_stage_of(game: Game, pours: Int, then: Game) -> Bool {
-  0 < pours <= game.pours() and then.start() == game.start() and then.moves == game.moves[..pours]
+  0 < pours <= game.pours()
+    and then.start() == game.start()
+    and then.moves == game.moves[..pours]
+    and (pours < game.pours() or then == game)
 }
 
 // No score is below the par that any game in that village gives.
