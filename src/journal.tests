@@ -1,3 +1,4 @@
+import ./helpers { new_journey }
 import ./journey { Journey }
 
 const first_win = "fill thimble, serve thimble to Bram, fill thimble, serve thimble to Ada, "
@@ -18,7 +19,7 @@ fn page(lines: [Text]) -> Text { "The Growing Thimble journal\n{lines.join("\n")
 
 // Types the commands, which are separated by commas, and returns the journal.
 fn written(number: villages.Number, lines: Str) -> Text {
-  var journey = Journey(number)
+  var journey = new_journey(number)
   for line in lines.split(',') { _ = journey.respond(line) }
   text = encode(journey.progress)
   expect decode(text) == journey.progress
@@ -197,7 +198,7 @@ test "a player who stops and starts before each line sees just what one who play
   steps: Steps,
 ) {
   set_time_limit(120s)
-  var journey = Journey(1), saved = encode(journey.progress)
+  var journey = new_journey(1), saved = encode(journey.progress)
   for step in steps {
     for line in lines_for(step, journey.progress) {
       var resumed = Journey.resumed(decode(saved))

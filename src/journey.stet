@@ -15,13 +15,6 @@ pub type Journey { pub readonly progress: Progress, game: Game, pub readonly is_
   claim @game.start() == villages.numbered(@progress.number).start
   claim @game.moves == @progress.moves_in(@progress.number)
 
-pub fn Journey.new(number: villages.Number) -> Journey {
-  claim result.number() == number and result.is_just_arrived()
-  claim result.progress.bests.is_empty() and result.progress.games.is_empty() and not result.is_over
-
-  Journey.resumed(Progress(number))
-}
-
 pub fn Journey.resumed(take progress: Progress) -> Journey {
   claim result.progress == old progress and not result.is_over
 
@@ -88,10 +81,6 @@ pub fn Journey.respond(edit self, line: [u8]) -> Text {
       "Goodbye."
     }
   }
-}
-
-spec fn Journey.is_just_arrived(self) -> Bool {
-  @game.pours() == 0 and @game.position() == @village().start
 }
 
 fn Journey.make(edit self, move: Move) -> Text {

@@ -1,8 +1,18 @@
+import ./helpers { new_journey }
+
 // Types the commands, which are separated by commas, and returns the reply to the last one.
 fn reply(village_number: Int, lines: Str) -> Text {
-  var journey = Journey(village_number), last = ""
+  var journey = new_journey(village_number), last = ""
   for line in lines.split(',') { last = journey.respond(line) }
   last
+}
+
+test "a new journey stands at its village's start, with no games or scores" {
+  number = each(1..=villages.count)
+  journey = new_journey(number)
+  expect journey.number() == number and not journey.is_over
+  expect journey.game.pours() == 0 and journey.game.position() == villages.numbered(number).start
+  expect journey.progress.bests.is_empty() and journey.progress.games.is_empty()
 }
 
 test "a move is narrated, and then the square is drawn" {
@@ -116,7 +126,7 @@ fn follow_hints(edit journey: Journey) -> Text {
 }
 
 test "following the hints makes par in every village, and ends the tale" {
-  var journey = Journey(1)
+  var journey = new_journey(1)
   for number in 1..=villages.count {
     last = follow_hints(edit journey)
     expect last.contains("{villages.numbered(number).name} is served")
@@ -420,14 +430,14 @@ fn expect_to_stay(journey: Journey, line: Str, answer: Str) {
 }
 
 test "asking for this village changes nothing, whether it's untouched, under way, lost or won" {
-  var journey = Journey(2)
+  var journey = new_journey(2)
   for line in each("look", "f j", "f t", second_win).split(',') { _ = journey.respond(line) }
   expect_to_stay(journey, "village 2", "You're already in Nether Puddle.")
 }
 
 // Wins in every village but those, and then stands in the first of them.
 fn journey_with_thirsty(thirsty: [villages.Number]) -> Journey {
-  var journey = Journey(1)
+  var journey = new_journey(1)
   for number in 1..=villages.count {
     if thirsty.has(number) { continue }
     _ = journey.respond("village {number}")
@@ -497,7 +507,7 @@ test "the water on the screen only changes by what the story says was served or 
 ) {
   set_time_limit(120s)
   names = villages.numbered(number).vessel_names
-  var journey = Journey(number)
+  var journey = new_journey(number)
   for step in steps {
     line = match step {
       :fill(a) => "fill {names[a % names.size]}"

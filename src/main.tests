@@ -6,6 +6,7 @@ import server/scenarios {
   CommandResult, HostProcess, becomes_true, main_host, read_file, remove_file, run_command,
   start_command, write_file,
 }
+import ./helpers { new_journey }
 import ./journal
 
 fn with_game(scene: fn()) { scenarios.run(main, autostart: false, scene) }
@@ -345,7 +346,7 @@ test "whatever else touches the journal, a run only replaces what it last read o
 ) with scenarios {
   set_time_limit(120s)
   with_game(() => {
-    var known = page("at 1"), without_journal = Journey(1)
+    var known = page("at 1"), without_journal = new_journey(1)
     write_file("j", known)
     process = start_playing("--journal j")
     for (meddling, typed) in turns {

@@ -1,17 +1,18 @@
 // Lines with commas in them, as the player types them.
+import ./helpers { new_journey }
 import ./journal
 import ./journey { Journey }
 
 // Types the lines, and returns the reply to the last one.
 fn reply(number: villages.Number, lines: [Text]) -> Text {
-  var journey = Journey(number), last = ""
+  var journey = new_journey(number), last = ""
   for line in lines { last = journey.respond(line) }
   last
 }
 
 // Returns the reply to a line that has to change nothing.
 fn refusal(number: villages.Number, line: Str, earlier: Str = "") -> Text {
-  var journey = Journey(number)
+  var journey = new_journey(number)
   _ = journey.respond(earlier)
   before = copy journey
   said = journey.respond(line)
@@ -88,7 +89,7 @@ test "no other command can share a line, whether or not it's well formed" {
 
 test "a line with one part or none is answered as it is without its commas" {
   line = each("", "the", "undo", "f t", "f j", "dance", "village 13", "next", "quit")
-  var plain = Journey(2)
+  var plain = new_journey(2)
   _ = plain.respond("f j")
   var with_commas = copy plain
   expect with_commas.respond(each("{line},", ",{line}", " , ,{line},, ")) == plain.respond(line)
@@ -150,7 +151,7 @@ test "a line does just what its moves do one by one, or else nothing" (
   lines: Lines,
 ) {
   set_time_limit(120s)
-  var joined = Journey(number)
+  var joined = new_journey(number)
   for steps in lines {
     var single = copy joined, parts = List<Text>(), story = "", ending = ""
     var first_refusal: Text? = none
@@ -190,7 +191,7 @@ test "a refused line never says to walk on while someone is waiting" {
   set_time_limit(120s)
   number = each(1..=5)
   village = villages.numbered(number)
-  var journey = Journey(number)
+  var journey = new_journey(number)
   best = parts_for(:rest_of_win, journey)
   others = village.start.candidate_moves().map(move => commands.spelling(move, village))
     + (village.vessel_names + village.villager_names).map(name => "serve {name}")

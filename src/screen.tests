@@ -1,6 +1,7 @@
 // Compares what's printed with a plain account of the same game. The account keeps its own history,
 // and relies only on the proved rules and search, so it shares nothing with the wording or
 // warnings.
+import ./helpers { new_journey }
 import ./journey { Journey }
 import ./position { Vessel }
 import ./solver { shortest_win }
@@ -154,7 +155,7 @@ fn allowed_moves(position: Position) -> List<Move> {
 test "every move on or just off a village's best route is told as the account tells it" {
   set_time_limit(120s)
   number = each(1..=villages.count)
-  var journey = Journey(number), account = Account(number)
+  var journey = new_journey(number), account = Account(number)
   for best in shortest_win(account.village.start) else panic("every village can be won") {
     for move in allowed_moves(account.now()) {
       var strayed_journey = copy journey, strayed_account = copy account
@@ -171,7 +172,7 @@ type Steps = List<Step> where it.size <= 24
 
 test "a wandering game is told as the account tells it" (number: villages.Number, steps: Steps) {
   set_time_limit(120s)
-  var journey = Journey(number), account = Account(number)
+  var journey = new_journey(number), account = Account(number)
   for step in steps {
     moves = allowed_moves(account.now())
     match step {
@@ -217,7 +218,7 @@ test "a vessel holds whatever a reply says that it holds" (
   // The thimble then bails out the spring, so that every game meets warnings as well as refusals.
   round: List<Move> = [:fill(0), :serve(0, 0), :empty(0)]
   bailing = List.filled_by(18, at => round[at % round.size])
-  var journey = Journey(number), position = copy village.start
+  var journey = new_journey(number), position = copy village.start
   for move in attempts.map(attempt => moves[attempt % moves.size]) + bailing {
     position = position.after(move) else position
     expect_true_contents(journey.respond(spelling(move, village)), village, position)
