@@ -1,12 +1,9 @@
-import ./helpers { new_journey }
+import ./helpers { first_win, journey_after, new_journey, one_by_one, page, second_win }
 import ./journey { Journey }
-
-const first_win = "fill thimble, serve thimble to Bram, fill thimble, serve thimble to Ada, "
-  + "fill thimble, fill thimble, serve thimble to Cora"
 
 // Three ways to win the second village.
 const opening = "fill jug, pour jug into thimble"
-const at_par = "{opening}, fill thimble, fill thimble, serve thimble to Edith, serve jug to Dunstan"
+const at_par = second_win
 
 const also_at_par =
   "{opening}, serve jug to Dunstan, fill thimble, fill thimble, serve thimble to Edith"
@@ -14,13 +11,9 @@ const also_at_par =
 const over_par = "{opening}, fill thimble, fill thimble, serve thimble to Edith, fill thimble, "
   + "serve thimble to Dunstan"
 
-// A journal with those lines between its heading and its end.
-fn page(lines: [Text]) -> Text { "The Growing Thimble journal\n{lines.join("\n")}\nend\n" }
-
-// Types the commands, which are separated by commas, and returns the journal.
-fn written(number: villages.Number, lines: Str) -> Text {
-  var journey = new_journey(number)
-  for line in lines.split(',') { _ = journey.respond(line) }
+// Types the lines, and returns the journal.
+fn written(number: villages.Number, lines: [Text]) -> Text {
+  journey = journey_after(number, lines)
   text = encode(journey.progress)
   expect decode(text) == journey.progress
   text
@@ -32,7 +25,7 @@ fn wrong_line(contents: [u8]) -> Int? {
 }
 
 test "the journal spells out each best win and each game" {
-  expect written(1, "f t, s t, f t, s t, f t, f t, s t, next, f j, p j t") == """
+  expect written(1, one_by_one(first_win) + ["next", "f j", "p j t"]) == """
     The Growing Thimble journal
     at 2
     best 1: fill thimble, serve thimble to Bram, fill thimble, serve thimble to Ada, fill thimble, fill thimble, serve thimble to Cora
@@ -43,7 +36,8 @@ test "the journal spells out each best win and each game" {
 }
 
 test "the villages are in order, however they were visited" {
-  expect written(10, "f s, v 2, {at_par}, restart, f j, e j, v 1, f t, v 3") == page([
+  lines = ["f s", "v 2"] + one_by_one(at_par) + ["restart", "f j", "e j", "v 1", "f t", "v 3"]
+  expect written(10, lines) == page([
     "at 3",
     "game 1: fill thimble",
     "best 2: {at_par}",
@@ -53,13 +47,14 @@ test "the villages are in order, however they were visited" {
 }
 
 test "refused and undone moves are left out" {
-  expect written(2, "f j, f j, f t, undo, p j t") == page(["at 2", "game 2: {opening}"])
-  expect written(2, each("look", "f j, undo", "f j, p j t, restart")) == page(["at 2"])
+  expect written(2, ["f j", "f j", "f t", "undo", "p j t"]) == page(["at 2", "game 2: {opening}"])
+  expect written(2, each(["look"], ["f j", "undo"], ["f j", "p j t", "restart"])) == page(["at 2"])
 }
 
 test "a won game is kept only while the player stays" {
-  expect written(2, "{at_par}, v 2") == page(["at 2", "best 2: {at_par}", "game 2: {at_par}"])
-  expect written(2, "{at_par}, v 3") == page(["at 3", "best 2: {at_par}"])
+  expect written(2, one_by_one(at_par) + ["v 2"])
+    == page(["at 2", "best 2: {at_par}", "game 2: {at_par}"])
+  expect written(2, one_by_one(at_par) + ["v 3"]) == page(["at 3", "best 2: {at_par}"])
 }
 
 test "the best win is the shortest, and the earlier one on a tie" {
@@ -69,7 +64,7 @@ test "the best win is the shortest, and the earlier one on a tie" {
     (at_par, also_at_par, at_par),
     (also_at_par, at_par, also_at_par),
   )
-  expect written(2, "{first}, restart, {second}")
+  expect written(2, one_by_one(first) + ["restart"] + one_by_one(second))
     == page(["at 2", "best 2: {best}", "game 2: {second}"])
 }
 

@@ -1,11 +1,4 @@
-import ./helpers { new_journey }
-
-// Types the commands, which are separated by commas, and returns the reply to the last one.
-fn reply(village_number: Int, lines: Str) -> Text {
-  var journey = new_journey(village_number), last = ""
-  for line in lines.split(',') { last = journey.respond(line) }
-  last
-}
+import ./helpers { first_win, journey_after, new_journey, one_by_one, reply, second_win }
 
 test "a new journey stands at its village's start, with no games or scores" {
   number = each(1..=villages.count)
@@ -16,7 +9,7 @@ test "a new journey stands at its village's start, with no games or scores" {
 }
 
 test "a move is narrated, and then the square is drawn" {
-  expect reply(2, "fill jug, pour jug into thimble") == """
+  expect reply(2, ["fill jug", "pour jug into thimble"]) == """
     You pour 3 cups from the jug into the thimble.
     The thimble brims, shivers, and grows from 3 to 4 cups!
       thimble  3 of 4  [~~~.]  grows by 1
@@ -27,49 +20,51 @@ test "a move is narrated, and then the square is drawn" {
 }
 
 test "each kind of move says how much water it shifted" {
-  expect reply(2, "f j, f t")
+  expect reply(2, ["f j", "f t"])
     .starts_with("You draw 3 cups into the thimble. The spring runs dry.\n")
-  expect reply(2, "f j, p j t, e j").starts_with("You tip 1 cup from the jug onto the cobbles.\n")
-  expect reply(2, "f j, p j t, s j").starts_with("Dunstan takes exactly 1 cup, and thanks you.\n")
+  expect reply(2, ["f j", "p j t", "e j"])
+    .starts_with("You tip 1 cup from the jug onto the cobbles.\n")
+  expect reply(2, ["f j", "p j t", "s j"])
+    .starts_with("Dunstan takes exactly 1 cup, and thanks you.\n")
 }
 
 test "a refused move is explained, and isn't counted" {
-  expect reply(2, "e t") == "The thimble is empty."
-  expect reply(2, "f j, f j") == "The jug is already full."
-  expect reply(2, "f j, p j j") == "You can't pour a vessel into itself."
-  expect reply(2, "f j, f t, f t") == "The spring is dry."
-  expect reply(2, "f j, s j e") == "Edith wants exactly 5 cups, and the jug holds 4."
-  expect reply(2, "f j, p j t, s j, s t d") == "Dunstan has already been served."
-  expect reply(2, "f j, f j, dance, look") == reply(2, "f j, look")
+  expect reply(2, ["e t"]) == "The thimble is empty."
+  expect reply(2, ["f j", "f j"]) == "The jug is already full."
+  expect reply(2, ["f j", "p j j"]) == "You can't pour a vessel into itself."
+  expect reply(2, ["f j", "f t", "f t"]) == "The spring is dry."
+  expect reply(2, ["f j", "s j e"]) == "Edith wants exactly 5 cups, and the jug holds 4."
+  expect reply(2, ["f j", "p j t", "s j", "s t d"]) == "Dunstan has already been served."
+  expect reply(2, ["f j", "f j", "dance", "look"]) == reply(2, ["f j", "look"])
 }
 
 test "a refusal names the vessel and the villager that it's about" {
-  expect reply(5, "f j, {each("e p", "p p j", "s p b")}") == "The pail is empty."
-  expect reply(5, "f j, f p, p j p") == "The pail is already full."
-  expect reply(1, "f t, s t, f t, s t b") == "Bram has already been served."
+  expect reply(5, ["f j", each("e p", "p p j", "s p b")]) == "The pail is empty."
+  expect reply(5, ["f j", "f p", "p j p"]) == "The pail is already full."
+  expect reply(1, ["f t", "s t", "f t", "s t b"]) == "Bram has already been served."
 }
 
-const first_win = "f t, s t, f t, s t, f t, f t, s t"
-
 test "a win is scored against par, and ends the pouring" {
-  expect reply(1, first_win).contains("Little Dripping is served, in 7 pours. That's par")
-  expect reply(2, "f j, p j t, s j, f j, p j t, p j t, s t")
+  expect reply(1, one_by_one(first_win))
+    .contains("Little Dripping is served, in 7 pours. That's par")
+  expect reply(2, ["f j", "p j t", "s j", "f j", "p j t", "p j t", "s t"])
     .contains("in 7 pours. That's 1 over par.")
-  expect reply(1, "{first_win}, f t") == screen.already_won
+  expect reply(1, one_by_one(first_win) + ["f t"]) == screen.already_won
 }
 
 test "a win says how far over par it was, what became of the thimble, and what to do next" {
-  expect reply(2, "f j, p j t, s j, p t j, p j t, f j, p j t, p j t, s t").ends_with("""
-      Everyone is served.
+  expect reply(2, ["f j", "p j t", "s j", "p t j", "p j t", "f j", "p j t", "p j t", "s t"])
+    .ends_with("""
+        Everyone is served.
 
-    Nether Puddle is served, in 9 pours. That's 3 over par.
-    You leave the thimble in the square. The sparrows are bathing in it.
-    Type next to walk on, or restart to try again.
-    """)
+      Nether Puddle is served, in 9 pours. That's 3 over par.
+      You leave the thimble in the square. The sparrows are bathing in it.
+      Type next to walk on, or restart to try again.
+      """)
 }
 
 test "an arrival tells that village's own tale" {
-  expect reply(1, "village 6") == """
+  expect reply(1, ["village 6"]) == """
     == Walnut Bottom (village 6 of 12) ==
     The thimble rolled into a walnut shell, and the enchantment rubbed off.
     There isn't an honest jug in the place, nor a cup to spare.
@@ -83,13 +78,13 @@ test "an arrival tells that village's own tale" {
 
 test "help has a line for each command" {
   verb = each(commands.Verb.all)
-  expect reply(1, "help")
+  expect reply(1, ["help"])
     .lines()
     .any(line => line.starts_with("  {verb.usage}  ") and line.ends_with(verb.purpose))
 }
 
 test "help ends by saying how to join moves, and how to keep a journal" {
-  expect reply(1, "help").ends_with("""
+  expect reply(1, ["help"]).ends_with("""
     the jug.
     Commas join moves: "f j, p j t" fills the jug, then pours it into the thimble.
     To keep your progress, start the game with --journal FILE.
@@ -97,21 +92,24 @@ test "help ends by saying how to join moves, and how to keep a journal" {
 }
 
 test "undo and restart turn back the water, the growth and the count" {
-  expect reply(2, "f j, p j t, undo") == "You take back 1 pour.\n{reply(2, "f j, look")}"
-  expect reply(2, "f j, p j t, s j, restart") == "You take back 3 pours.\n{reply(2, "look")}"
-  expect reply(1, "{first_win}, undo, s t") == reply(1, first_win)
-  expect reply(2, each("undo", "restart", "f j, undo, undo")) == "You haven't poured anything yet."
+  expect reply(2, ["f j", "p j t", "undo"]) == "You take back 1 pour.\n{reply(2, ["f j", "look"])}"
+  expect reply(2, ["f j", "p j t", "s j", "restart"])
+    == "You take back 3 pours.\n{reply(2, ["look"])}"
+  expect reply(1, one_by_one(first_win) + ["undo", "s t"]) == reply(1, one_by_one(first_win))
+  expect reply(2, each(["undo"], ["restart"], ["f j", "undo", "undo"]))
+    == "You haven't poured anything yet."
 }
 
 test "a stray r takes back nothing, whether the game is untouched, under way, lost or won" {
-  before = each("look", "f j, p j t", "f t", second_win)
-  expect reply(2, "{before}, r") == "To take back every pour, type restart in full."
-  expect reply(2, "{before}, r, look") == reply(2, "{before}, look")
+  before: List<Text> = each(["look"], ["f j", "p j t"], ["f t"], one_by_one(second_win))
+  expect reply(2, before + ["r"]) == "To take back every pour, type restart in full."
+  expect reply(2, before + ["r", "look"]) == reply(2, before + ["look"])
 }
 
 test "a hint is the next move of a shortest win" {
-  expect reply(1, "f t, hint") == "Try: serve thimble to Bram. You can finish in 6 pours from here."
-  expect reply(1, "{first_win}, hint") == screen.already_won
+  expect reply(1, ["f t", "hint"])
+    == "Try: serve thimble to Bram. You can finish in 6 pours from here."
+  expect reply(1, one_by_one(first_win) + ["hint"]) == screen.already_won
 }
 
 // Returns the reply to the last move. Good play must never earn a warning.
@@ -137,34 +135,34 @@ test "following the hints makes par in every village, and ends the tale" {
 }
 
 test "a position is called hopeless at once, with the reason and the way back" {
-  expect reply(2, "f j, e j").ends_with("""
+  expect reply(2, ["f j", "e j"]).ends_with("""
     Hopeless: the villagers still want 6 cups, and you have 3 in all.
     Undo 1 pour to have a chance again, or restart.
     """)
-  expect reply(1, "f t, f t, s t, {each("look", "hint")}").ends_with("""
+  expect reply(1, ["f t", "f t", "s t", each("look", "hint")]).ends_with("""
     Hopeless: there's enough water, but no way at all to measure it out.
     Undo 2 pours to have a chance again, or restart.
     """)
-  expect not reply(1, "f t, f t, s t, undo, undo").contains("Hopeless")
+  expect not reply(1, ["f t", "f t", "s t", "undo", "undo"]).contains("Hopeless")
 }
 
 test "a spill that can be afforded isn't hopeless" {
-  expect reply(11, "f t, f t, p t j, e t, hint").starts_with("Try: ")
+  expect reply(11, ["f t", "f t", "p t j", "e t", "hint"]).starts_with("Try: ")
 }
 
 test "a vessel whose size has made the puzzle hopeless is warned of, once" {
-  expect reply(1, "f t, f t").contains("""
+  expect reply(1, ["f t", "f t"]).contains("""
     Warning: the thimble has outgrown its usefulness.
     If only it could shrink back to 1 cup, you could still serve everyone.
     """)
-  expect not reply(1, each("f t", "f t, f t, f t")).contains("Warning")
+  expect not reply(1, each(["f t"], ["f t", "f t", "f t"])).contains("Warning")
 
   // The thimble is too big for Bram here too, but he can have the spring's last cup.
-  expect not reply(1, "f t, e t").contains("Warning")
+  expect not reply(1, ["f t", "e t"]).contains("Warning")
 }
 
 test "a vessel isn't blamed if putting back the overflow would be enough" {
-  expect reply(9, "f t, f p, f t") == """
+  expect reply(9, ["f t", "f p", "f t"]) == """
     You draw 2 cups into the thimble. The spring runs dry.
       thimble  5 of 7  [~~~~~..]    grows by 4
       jug      0 of 6  [......]
@@ -177,7 +175,7 @@ test "a vessel isn't blamed if putting back the overflow would be enough" {
 }
 
 test "a wish to shrink says how much water it would put back, if any" {
-  expect reply(1, "f t, f t") == """
+  expect reply(1, ["f t", "f t"]) == """
     You draw 1 cup into the thimble.
     The thimble brims, shivers, and grows from 2 to 3 cups!
     Warning: the thimble has outgrown its usefulness.
@@ -189,7 +187,7 @@ test "a wish to shrink says how much water it would put back, if any" {
     Hopeless: there's enough water, but no way at all to measure it out.
     Undo 1 pour to have a chance again, or restart.
     """
-  expect reply(2, "f t") == """
+  expect reply(2, ["f t"]) == """
     You draw 3 cups into the thimble.
     The thimble brims, shivers, and grows from 3 to 4 cups!
     Warning: the thimble has outgrown its usefulness.
@@ -205,7 +203,7 @@ test "a wish to shrink says how much water it would put back, if any" {
 
 // The shell would win at 7 cups too, but so would putting back those 3 cups.
 test "a size that doesn't count is passed over for a smaller one that does" {
-  expect reply(10, "f s, f s, f s") == """
+  expect reply(10, ["f s", "f s", "f s"]) == """
     You draw 3 cups into the shell.
     The shell brims, shivers, and grows from 10 to 13 cups!
     Warning: the shell has outgrown its usefulness.
@@ -222,23 +220,23 @@ test "a size that doesn't count is passed over for a smaller one that does" {
 }
 
 test "a shortage of water isn't blamed on growth" {
-  expect not reply(2, "f t, e t").contains("If only")
+  expect not reply(2, ["f t", "e t"]).contains("If only")
 }
 
 test "a vessel that can never brim again is warned of once, and marked from then on" {
-  outgrown = "f t, f t, f t, f t, f t"
+  outgrown: List<Text> = ["f t", "f t", "f t", "f t", "f t"]
   expect reply(2, outgrown).contains("""
     Warning: the thimble has outgrown its usefulness.
     With 7 cups left it can never brim again, though it can still hold water.
     """)
-  expect not reply(2, "f t, f t, f t, f t").contains("brim again")
+  expect not reply(2, ["f t", "f t", "f t", "f t"]).contains("brim again")
 
-  later = reply(2, "{outgrown}, p t j")
+  later = reply(2, outgrown + ["p t j"])
   expect later.contains("can't brim again") and not later.contains("never brim")
 }
 
 test "a vessel that can't brim again has only stopped growing, while there's a way to win" {
-  expect reply(8, "f t, f t, f t, f t, p t j, s t Agnes, f t, p j t") == """
+  expect reply(8, ["f t", "f t", "f t", "f t", "p t j", "s t Agnes", "f t", "p j t"]) == """
     You pour 2 cups from the jug into the thimble.
     The thimble brims, shivers, and grows from 13 to 16 cups!
     The thimble has stopped growing.
@@ -248,7 +246,7 @@ test "a vessel that can't brim again has only stopped growing, while there's a w
       Spring: 0 cups. Pours: 8, par 11.
       Isaac wants 2, Barnaby wants 9.
     """
-  expect reply(2, "f j, p j t, f t, f t, s t Edith") == """
+  expect reply(2, ["f j", "p j t", "f t", "f t", "s t Edith"]) == """
     Edith takes exactly 5 cups, and thanks you.
     The thimble has stopped growing.
     With 2 cups left it can never brim again, though it can still hold water.
@@ -260,7 +258,7 @@ test "a vessel that can't brim again has only stopped growing, while there's a w
 }
 
 test "a vessel that can't brim again is outgrown, if the same move loses the game" {
-  expect reply(11, "f t, f t, e t") == """
+  expect reply(11, ["f t", "f t", "e t"]) == """
     You tip 8 cups from the thimble onto the cobbles.
     Warning: the thimble has outgrown its usefulness.
     With 11 cups left it can never brim again, though it can still hold water.
@@ -275,36 +273,36 @@ test "a vessel that can't brim again is outgrown, if the same move loses the gam
 }
 
 test "a vessel that has just been emptied isn't said to hold water" {
-  said = reply(11, "f t, f t, e t")
+  said = reply(11, ["f t", "f t", "e t"])
   expect said.contains("never brim again") and said.contains("thimble  0 of 12")
   expect not said.contains("still holds water")
 }
 
 test "a second enchanted vessel's growth is announced too" {
-  expect reply(6, "f t, p t w, f w").starts_with("""
+  expect reply(6, ["f t", "p t w", "f w"]).starts_with("""
     You draw 2 cups into the walnut.
     The walnut brims, shivers, and grows from 4 to 6 cups!
       thimble  0 of 3  [...]     grows by 1
       walnut   4 of 6  [~~~~..]  grows by 2
     """)
-  expect reply(10, "f p, p p s").starts_with("""
+  expect reply(10, ["f p", "p p s"]).starts_with("""
     You pour 4 cups from the pail into the shell.
     The shell brims, shivers, and grows from 4 to 7 cups!
     """)
 }
 
 test "a second enchanted vessel gets each kind of notice" {
-  expect reply(10, "f s, f s, f s").contains("""
+  expect reply(10, ["f s", "f s", "f s"]).contains("""
     Warning: the shell has outgrown its usefulness.
     If only it could shrink back to 4 cups, you could still serve everyone.
     """)
-  expect reply(6, "f w, f w, f w, f w, e w").contains("""
+  expect reply(6, ["f w", "f w", "f w", "f w", "e w"]).contains("""
     Warning: the walnut has outgrown its usefulness.
     With 5 cups left it can never brim again, though it can still hold water.
       thimble  0 of 2   [..]            grows by 1
       walnut   0 of 12  [............]  can't brim again
     """)
-  expect reply(6, "f w, f w, f w, f w, f w, f w").contains("""
+  expect reply(6, ["f w", "f w", "f w", "f w", "f w", "f w"]).contains("""
     The walnut has stopped growing.
     With 15 cups left it can never brim again, though it can still hold water.
       thimble  0 of 2    [..]                grows by 1
@@ -313,7 +311,7 @@ test "a second enchanted vessel gets each kind of notice" {
 }
 
 test "one spill can leave two vessels too big to brim, and each is warned of" {
-  expect reply(6, "f t, f t, p t w, f w, f w, f w, f w, f w, e w").contains("""
+  expect reply(6, ["f t", "f t", "p t w", "f w", "f w", "f w", "f w", "f w", "e w"]).contains("""
     Warning: the thimble has outgrown its usefulness.
     With 3 cups left it can never brim again, though it can still hold water.
     Warning: the walnut has outgrown its usefulness.
@@ -322,26 +320,26 @@ test "one spill can leave two vessels too big to brim, and each is warned of" {
 }
 
 test "several pours can be undone at once, but no more than were made" {
-  expect reply(2, "f j, p j t, s j, {each("undo 2", "undo 2 pours", "u 2")}")
-    == "You take back 2 pours.\n{reply(2, "f j, look")}"
-  expect reply(2, "f j, undo {each(2, Int.max_value())}") == "You've only made 1 pour."
-  expect reply(2, "f j, undo {each("0", "-1", "all", "99999999999999999999")}")
+  expect reply(2, ["f j", "p j t", "s j", each("undo 2", "undo 2 pours", "u 2")])
+    == "You take back 2 pours.\n{reply(2, ["f j", "look"])}"
+  expect reply(2, ["f j", "undo {each(2, Int.max_value())}"]) == "You've only made 1 pour."
+  expect reply(2, ["f j", "undo {each("0", "-1", "all", "99999999999999999999")}"])
     == "Say it like this: undo [NUMBER]"
 }
 
 test "next goes round to a village that's still thirsty" {
-  expect reply(1, "next").starts_with("== Nether Puddle (village 2 of 12) ==")
-  expect reply(12, "next").starts_with("== Little Dripping")
-  expect reply(1, "{first_win}, village 12, next").starts_with("== Nether Puddle")
+  expect reply(1, ["next"]).starts_with("== Nether Puddle (village 2 of 12) ==")
+  expect reply(12, ["next"]).starts_with("== Little Dripping")
+  expect reply(1, one_by_one(first_win) + ["village 12", "next"]).starts_with("== Nether Puddle")
 }
 
 test "any village can be visited, and keeps its game" {
-  expect reply(2, "f j, village 3, village 2, look") == reply(2, "f j, look")
-  expect reply(2, "village {each("0", "13", "two")}") == "The villages are numbered from 1 to 12."
+  expect reply(2, ["f j", "village 3", "village 2", "look"]) == reply(2, ["f j", "look"])
+  expect reply(2, ["village {each("0", "13", "two")}"]) == "The villages are numbered from 1 to 12."
 }
 
 test "a game that's picked up says so, just above the square" {
-  expect reply(2, "f j, p j t, village 3, f j, village 2") == """
+  expect reply(2, ["f j", "p j t", "village 3", "f j", "village 2"]) == """
     == Nether Puddle (village 2 of 12) ==
     Another square, another thimble, and it's already too big for Dunstan.
     But what stays behind in a jug after a pour is a measure too.
@@ -352,13 +350,13 @@ test "a game that's picked up says so, just above the square" {
       Spring: 3 cups. Pours: 2, par 6.
       Dunstan wants 1, Edith wants 5.
     """
-  expect reply(3, "f j, village 2, next")
-    .ends_with("\n\nYou pick up where you left off.\n{reply(3, "f j, look")}")
-  expect reply(2, "f j, undo, village 3, village 2") == reply(1, "village 2")
+  expect reply(3, ["f j", "village 2", "next"])
+    .ends_with("\n\nYou pick up where you left off.\n{reply(3, ["f j", "look"])}")
+  expect reply(2, ["f j", "undo", "village 3", "village 2"]) == reply(1, ["village 2"])
 }
 
 test "a hopeless game is picked up with its way back, but without its old notices" {
-  expect reply(1, "f t, f t, next, village 1").ends_with("""
+  expect reply(1, ["f t", "f t", "next", "village 1"]).ends_with("""
     think who should drink first.
 
     You pick up where you left off.
@@ -371,32 +369,34 @@ test "a hopeless game is picked up with its way back, but without its old notice
 }
 
 test "a game that's picked up goes on as if it had never been left" {
-  before = each("f j, p j t, s j", "f j, p j t, e j, f j", "f t, e t")
-  after = each("undo", "undo 2", "undo, hint", "restart", "f t", "undo, f t", "hint")
-  expect reply(2, "{before}, next, f j, village 2, {after}") == reply(2, "{before}, {after}")
+  before: List<Text> = each(["f j", "p j t", "s j"], ["f j", "p j t", "e j", "f j"], ["f t", "e t"])
+  after: List<Text> =
+    each(["undo"], ["undo 2"], ["undo", "hint"], ["restart"], ["f t"], ["undo", "f t"], ["hint"])
+  expect reply(2, before + ["next", "f j", "village 2"] + after) == reply(2, before + after)
 }
 
 test "a village that's left won starts afresh, unless the win was undone" {
-  expect reply(1, "{first_win}, next, village 1") == reply(2, "village 1")
-  expect reply(1, "{first_win}, undo, next, village 1, s t") == reply(1, first_win)
+  expect reply(1, one_by_one(first_win) + ["next", "village 1"]) == reply(2, ["village 1"])
+  expect reply(1, one_by_one(first_win) + ["undo", "next", "village 1", "s t"])
+    == reply(1, one_by_one(first_win))
 }
 
 test "the list counts the pours of each unwon game, after any score" {
-  expect reply(2, "f j, p j t, next, f j, villages").starts_with("""
+  expect reply(2, ["f j", "p j t", "next", "f j", "villages"]).starts_with("""
        1  Little Dripping  par 7
        2  Nether Puddle    par 6   2 pours so far
     >  3  Twice Brewed     par 7   1 pour so far
        4  Odd Ending       par 8
 
     """)
-  expect reply(1, "{first_win}, next, village 1, f t, villages")
+  expect reply(1, one_by_one(first_win) + ["next", "village 1", "f t", "villages"])
     .starts_with(">  1  Little Dripping  par 7   served in 7, 1 pour so far\n")
-  expect reply(1, "{first_win}, undo, next, villages")
+  expect reply(1, one_by_one(first_win) + ["undo", "next", "villages"])
     .starts_with("   1  Little Dripping  par 7   served in 7, 6 pours so far\n")
 }
 
 test "a lost game can still be undone after asking for the village that it's in" {
-  expect reply(2, "f t, village 2") == """
+  expect reply(2, ["f t", "village 2"]) == """
     You're already in Nether Puddle.
       thimble  3 of 4  [~~~.]  grows by 1
       jug      0 of 4  [....]
@@ -405,20 +405,19 @@ test "a lost game can still be undone after asking for the village that it's in"
     Hopeless: there's enough water, but no way at all to measure it out.
     Undo 1 pour to have a chance again, or restart.
     """
-  expect reply(2, "f t, village 2, undo") == "You take back 1 pour.\n{reply(2, "look")}"
+  expect reply(2, ["f t", "village 2", "undo"]) == "You take back 1 pour.\n{reply(2, ["look"])}"
 }
 
-const second_win = "f j, p j t, f t, f t, s t Edith, s j Dunstan"
-
 test "a won game stays won after asking for the village that it's in, until a restart" {
-  expect reply(2, "{second_win}, v 2") == """
+  expect reply(2, one_by_one(second_win) + ["v 2"]) == """
     You're already in Nether Puddle.
       thimble  0 of 6  [......]  grows by 1
       jug      0 of 4  [....]
       Spring: 1 cup. Pours: 6, par 6.
       Everyone is served.
     """
-  expect reply(2, "{second_win}, v 2, restart") == "You take back 6 pours.\n{reply(2, "look")}"
+  expect reply(2, one_by_one(second_win) + ["v 2", "restart"])
+    == "You take back 6 pours.\n{reply(2, ["look"])}"
 }
 
 // The line has to get that answer, with the square under it, and change nothing.
@@ -430,8 +429,7 @@ fn expect_to_stay(journey: Journey, line: Str, answer: Str) {
 }
 
 test "asking for this village changes nothing, whether it's untouched, under way, lost or won" {
-  var journey = new_journey(2)
-  for line in each("look", "f j", "f t", second_win).split(',') { _ = journey.respond(line) }
+  journey = journey_after(2, each(["look"], ["f j"], ["f t"], one_by_one(second_win)))
   expect_to_stay(journey, "village 2", "You're already in Nether Puddle.")
 }
 
@@ -475,15 +473,15 @@ test "next walks on while another village is thirsty, and once none is" {
 }
 
 test "the list keeps each village's best score" {
-  over_par = "f j, p j t, s j, f j, p j t, p j t, s t"
-  at_par = "f j, p j t, s j, f t, f t, s t"
-  expect reply(2, "{over_par}, villages").contains(">  2  Nether Puddle    par 6   served in 7\n")
-  expect reply(2, "{over_par}, restart, {at_par}, restart, {over_par}, next, villages")
+  over_par = one_by_one("f j, p j t, s j, f j, p j t, p j t, s t")
+  at_par = one_by_one("f j, p j t, s j, f t, f t, s t")
+  expect reply(2, over_par + ["villages"]).contains(">  2  Nether Puddle    par 6   served in 7\n")
+  expect reply(2, over_par + ["restart"] + at_par + ["restart"] + over_par + ["next", "villages"])
     .contains("   2  Nether Puddle    par 6   served in 6\n>  3  Twice Brewed     par 7\n")
 }
 
 test "the biggest thimble fits in 80 columns" {
-  shown = reply(12, "f t, f t, f t, f t, f t, f t, f t")
+  shown = reply(12, ["f t", "f t", "f t", "f t", "f t", "f t", "f t"])
   expect shown.contains("31 of 36") and shown.lines().all(line => line.size <= 80)
 }
 

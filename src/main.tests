@@ -6,7 +6,7 @@ import server/scenarios {
   CommandResult, HostProcess, becomes_true, main_host, read_file, remove_file, run_command,
   start_command, write_file,
 }
-import ./helpers { new_journey }
+import ./helpers { first_win, new_journey, page }
 import ./journal
 
 fn with_game(scene: fn()) { scenarios.run(main, autostart: false, scene) }
@@ -39,8 +39,6 @@ test "the command line chooses the first village" with scenarios {
   })
 }
 
-fn page(lines: Str) -> Text { "The Growing Thimble journal\n{lines}\nend\n" }
-
 // Starts a run, and waits for its welcome.
 fn start_playing(arguments: Str) -> HostProcess {
   process = start_command(arguments)
@@ -71,8 +69,8 @@ test "without a journal, no file is touched" with scenarios {
 
 test "a missing journal is made at the start" with scenarios {
   with_game(() => {
-    expect run_command("--journal j") == run_command("") and read_file("j") == page("at 1")
-    expect run_command("3 --journal k") == run_command("3") and read_file("k") == page("at 3")
+    expect run_command("--journal j") == run_command("") and read_file("j") == page(["at 1"])
+    expect run_command("3 --journal k") == run_command("3") and read_file("k") == page(["at 3"])
   })
 }
 
@@ -85,7 +83,7 @@ test "a village on the command line is travel, so only another one clears a won 
     expect read_file("j") == won
 
     expect run_command("--journal j 3") == run_command("3")
-    expect read_file("j") == page("at 3\n{won.lines()[2]}")
+    expect read_file("j") == page(["at 3", won.lines()[2]])
   })
 }
 
@@ -113,7 +111,7 @@ test "a refused line of moves writes nothing, even if its first moves win" with 
 
 test "a damaged journal is refused, and left as it is" with scenarios {
   with_game(() => {
-    (contents, line) = each(("", 1), (page("at 2\ngame 2: empty jug"), 3))
+    (contents, line) = each(("", 1), (page(["at 2", "game 2: empty jug"]), 3))
     write_file("j", contents)
     expect run_command("--journal j 3", input: "fill jug\n")
       == refused("the journal j is damaged: line {line} is wrong or missing")
@@ -123,7 +121,7 @@ test "a damaged journal is refused, and left as it is" with scenarios {
 
 test "a journal that can't be opened or made stops the game at the start" with scenarios {
   with_game(() => {
-    write_file("folder/private", page("at 2"))
+    write_file("folder/private", page(["at 2"]))
     main_host().edit_disk((edit disk) => disk.denied = ["folder/private"])
     expect run_command("--journal folder/private")
       == refused("can't open the journal folder/private: access is denied")
@@ -144,7 +142,7 @@ test "a change that can't be saved gets no reply" with scenarios {
     expect process.wait_for_exit(1m) == 2 and process.stdout() == shown
     expect process.stderr().starts_with("thimble: can't save the journal j: ")
     expect run_command("--journal j 3") == CommandResult { exit_code: 2, stderr: process.stderr() }
-    expect read_file("j") == page("at 2\ngame 2: fill jug")
+    expect read_file("j") == page(["at 2", "game 2: fill jug"])
   })
 }
 
@@ -165,7 +163,7 @@ test "a second run is refused while the first goes on, but not once that's kille
 
 test "a link leads to the same journal, and to the same lock" with scenarios {
   with_game(() => {
-    write_file("folder/j", page("at 2"))
+    write_file("folder/j", page(["at 2"]))
     main_host().edit_disk((edit disk) => {
       with Fs, Disk, FileInfo, FileControl = edit disk {
         file_details.make_symlink("folder/j", "link")
@@ -173,7 +171,7 @@ test "a link leads to the same journal, and to the same lock" with scenarios {
     })
 
     say(start_playing("--journal link"), "fill jug")
-    expect read_file("folder/j") == page("at 2\ngame 2: fill jug")
+    expect read_file("folder/j") == page(["at 2", "game 2: fill jug"])
     expect run_command("--journal folder/j")
       == refused("the journal folder/j is in use by another game")
   })
@@ -198,10 +196,10 @@ test "whatever fails, the journal has each change that got a reply" with scenari
   with_game(() => {
     // The journal before the welcome, and after each reply.
     stages: List<Text?> = [
-      each(none, page("at 1")),
-      page("at 2"),
-      page("at 2\ngame 2: fill jug"),
-      page("at 3\ngame 2: fill jug"),
+      each(none, page(["at 1"])),
+      page(["at 2"]),
+      page(["at 2", "game 2: fill jug"]),
+      page(["at 3", "game 2: fill jug"]),
     ]
     if stages[0] is some(contents) { write_file("j", contents) }
 
@@ -222,7 +220,7 @@ test "whatever fails, the journal has each change that got a reply" with scenari
 
 test "a save that fails after it has replaced the journal is put back" with scenarios {
   with_game(() => {
-    before: Text? = each(none, page("at 1"))
+    before: Text? = each(none, page(["at 1"]))
     if before is some(contents) { write_file("j", contents) }
     run = simulate(
       replay: "error(Disk.sync_yielding, 2, failed(other))",
@@ -250,12 +248,9 @@ test "a failed save leaves alone a file that it didn't write" with scenarios {
 
     if operation == 30 { expect edited is none }  // So no operation was left out.
     expect exit_code == 2
-    expect read_file("j") == if edited is none { page("at 2") } else { "edited by hand" }
+    expect read_file("j") == if edited is none { page(["at 2"]) } else { "edited by hand" }
   })
 }
-
-const first_win = "fill thimble, serve thimble to Bram, fill thimble, serve thimble to Ada, "
-  + "fill thimble, fill thimble, serve thimble to Cora"
 
 // Types a line that needs saving. The run has to stop with no reply, and blame the journal j.
 fn expect_to_stop_at(process: HostProcess, line: Str) {
@@ -269,7 +264,7 @@ fn expect_to_stop_at(process: HostProcess, line: Str) {
 test "a backup that's copied over the journal during play isn't overwritten" with scenarios {
   with_game(() => {
     process = start_playing("--journal j 2")
-    backup = page("at 2\nbest 1: {first_win}")
+    backup = page(["at 2", "best 1: {first_win}"])
     write_file("j", backup)
     expect_to_stop_at(process, "f t")
     expect read_file("j") == backup
@@ -282,7 +277,7 @@ test "a second run's win isn't overwritten, though the lock file was deleted" wi
     remove_file("j.lock")
     expect run_command("--journal j 1", input: "{first_win}\n").exit_code == 0
     expect_to_stop_at(first, "f t")
-    expect read_file("j") == page("at 1\nbest 1: {first_win}\ngame 1: {first_win}")
+    expect read_file("j") == page(["at 1", "best 1: {first_win}", "game 1: {first_win}"])
   })
 }
 
@@ -293,7 +288,7 @@ test "a journal that can't be read any more isn't saved over" with scenarios {
     process.type_text("f t\n")
     expect process.wait_for_exit(1m) == 2
     expect process.stderr() == "thimble: can't save the journal j: access is denied\n"
-    expect read_file("j") == page("at 2")
+    expect read_file("j") == page(["at 2"])
   })
 }
 
@@ -333,7 +328,7 @@ fn meddle(meddling: Meddling) {
       write_file("j", contents)
     }
     :add_line => write_file("j", concat([contents, "\n"]))
-    :restore_first => write_file("j", page("at 1"))
+    :restore_first => write_file("j", page(["at 1"]))
     :second_run => {
       remove_file("j.lock")
       _ = run_command("--journal j", input: "fill thimble\n")
@@ -346,7 +341,7 @@ test "whatever else touches the journal, a run only replaces what it last read o
 ) with scenarios {
   set_time_limit(120s)
   with_game(() => {
-    var known = page("at 1"), without_journal = new_journey(1)
+    var known = page(["at 1"]), without_journal = new_journey(1)
     write_file("j", known)
     process = start_playing("--journal j")
     for (meddling, typed) in turns {
@@ -374,7 +369,7 @@ test "a paste that the terminal has cut short isn't made in part" with scenarios
   with_game(() => {
     paste = "f t" + ", pour thimble into jug, pour jug into thimble".repeat(100)
     run = run_command("--journal j 2", input: "{paste[..4095]}\n")
-    expect read_file("j") == page("at 2")
+    expect read_file("j") == page(["at 2"])
     expect run == CommandResult { stdout: "{run_command("2").stdout}{too_long}\n\n" }
   })
 }
@@ -392,11 +387,11 @@ test "a line is refused as too long just when it has over 4,000 bytes" with scen
     while line.size < size { line.extend(filler) }
     line.truncate(size)
 
-    write_file("j", page("at 2\ngame 2: fill jug"))
+    write_file("j", page(["at 2", "game 2: fill jug"]))
     run = run_command("--journal j", input: concat([line, ending]))
     expect run.exit_code == 0 and run.stdout.contains(too_long) == (size > 4000)
     if size > 4000 {
-      expect read_file("j") == page("at 2\ngame 2: fill jug")
+      expect read_file("j") == page(["at 2", "game 2: fill jug"])
       expect run.stdout == "{run_command("--journal j").stdout}{too_long}\n\n"
     }
   })

@@ -1,26 +1,16 @@
 // Lines with commas in them, as the player types them.
-import ./helpers { new_journey }
+import ./helpers { first_win, journey_after, new_journey, reply }
 import ./journal
 import ./journey { Journey }
 
-// Types the lines, and returns the reply to the last one.
-fn reply(number: villages.Number, lines: [Text]) -> Text {
-  var journey = new_journey(number), last = ""
-  for line in lines { last = journey.respond(line) }
-  last
-}
-
 // Returns the reply to a line that has to change nothing.
 fn refusal(number: villages.Number, line: Str, earlier: Str = "") -> Text {
-  var journey = new_journey(number)
-  _ = journey.respond(earlier)
+  var journey = journey_after(number, [earlier])
   before = copy journey
   said = journey.respond(line)
   expect journey == before
   said
 }
-
-const first_win = "f t, s t, f t, s t, f t, f t, s t"
 
 test "each move is told, and then the square is drawn once" {
   line = each("fill jug, pour jug into thimble", "f j,p j t", " ,F J ,\t, the,p j t,,")
@@ -49,7 +39,7 @@ test "any part after the win refuses the line, win and all" {
   after = each("f t", "s Ada", "next", "r", "dance", " , the, f t, dance")
   expect refusal(1, "{first_win}, {after}")
     == "Move 8: Move 7 would win, so end the line there. No move was made."
-  expect refusal(1, ", s t, {after}", earlier: first_win.trim_suffix(", s t"))
+  expect refusal(1, ", s t, {after}", earlier: first_win.cut_last(',').0)
     == "Move 2: Move 1 would win, so end the line there. No move was made."
   expect refusal(1, "e t, {first_win}, {after}") == "Move 1: The thimble is empty."
 }
@@ -89,8 +79,7 @@ test "no other command can share a line, whether or not it's well formed" {
 
 test "a line with one part or none is answered as it is without its commas" {
   line = each("", "the", "undo", "f t", "f j", "dance", "village 13", "next", "quit")
-  var plain = new_journey(2)
-  _ = plain.respond("f j")
+  var plain = journey_after(2, ["f j"])
   var with_commas = copy plain
   expect with_commas.respond(each("{line},", ",{line}", " , ,{line},, ")) == plain.respond(line)
   expect with_commas == plain
