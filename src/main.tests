@@ -9,7 +9,7 @@ import server/scenarios {
 import ./helpers { first_win, new_journey, page }
 import ./journal
 
-fn with_game(scene: fn()) { scenarios.run(main, autostart: false, scene) }
+pub fn with_game(scene: fn()) { scenarios.run(main, autostart: false, scene) }
 
 test "the game ends at quit, or when the input does" with scenarios {
   with_game(() => {

@@ -1,6 +1,7 @@
 // Whole sittings, with all that they print. These run the real main on a simulated machine.
 import server/scenarios { CommandResult, run_command, write_file }
-import ./main
+import ./helpers { first_win, one_by_one, page, second_win }
+import ./main { with_game }
 
 const welcome = """
   THE GROWING THIMBLE
@@ -8,10 +9,17 @@ const welcome = """
   Try "fill thimble", or type help.
   """
 
+// Each village's tale, and its square before any pour.
 const little_dripping = """
   == Little Dripping (village 1 of 12) ==
   A tailor with a hole in her pocket has dropped a thimble in the square.
   It grows each time it's filled to the brim, so think who should drink first.
+  """
+
+const little_dripping_start = """
+    thimble  0 of 1  [.]  grows by 1
+    Spring: 8 cups. Pours: 0, par 7.
+    Ada wants 2, Bram wants 1, Cora wants 4.
   """
 
 const nether_puddle = """
@@ -20,10 +28,24 @@ const nether_puddle = """
   But what stays behind in a jug after a pour is a measure too.
   """
 
+const nether_puddle_start = """
+    thimble  0 of 3  [...]   grows by 1
+    jug      0 of 4  [....]
+    Spring: 7 cups. Pours: 0, par 6.
+    Dunstan wants 1, Edith wants 5.
+  """
+
 const twice_brewed = """
   == Twice Brewed (village 3 of 12) ==
   This thimble grows two cups at a time, and skips the sizes in between.
   The brewers won't hear of rounding.
+  """
+
+const twice_brewed_start = """
+    thimble  0 of 3  [...]      grows by 2
+    jug      0 of 7  [.......]
+    Spring: 15 cups. Pours: 0, par 7.
+    Fern wants 5, Giles wants 8.
   """
 
 const later_villages = """
@@ -39,28 +61,30 @@ const later_villages = """
   Type village and a number to go there.
   """
 
-fn expect_replies(arguments: Str, lines: [Str], replies: Str) {
+fn expect_sitting(arguments: Str, lines: [Text], replies: Str) {
   expect run_command(arguments, input: "{lines.join("\n")}\n")
     == CommandResult { stdout: "{welcome}\n\n{replies}\n\n" }
 }
 
-// The lines to type are separated by commas.
-fn expect_sitting(arguments: Str, lines: Str, replies: Str) {
-  expect_replies(arguments, lines.split_text(", ").list(), replies)
-}
-
 test "each village keeps its game, with no journal" with scenarios {
-  scenarios.run(main.main, autostart: false, () => {
+  with_game(() => {
     expect_sitting(
       "2",
-      "fill jug, pour jug into thimble, village 3, fill jug, villages, village 2, undo 2, next, village 2",
+      [
+        "fill jug",
+        "pour jug into thimble",
+        "village 3",
+        "fill jug",
+        "villages",
+        "village 2",
+        "undo 2",
+        "next",
+        "village 2",
+      ],
       """
         {nether_puddle}
 
-          thimble  0 of 3  [...]   grows by 1
-          jug      0 of 4  [....]
-          Spring: 7 cups. Pours: 0, par 6.
-          Dunstan wants 1, Edith wants 5.
+        {nether_puddle_start}
 
         You draw 4 cups into the jug.
           thimble  0 of 3  [...]   grows by 1
@@ -77,10 +101,7 @@ test "each village keeps its game, with no journal" with scenarios {
 
         {twice_brewed}
 
-          thimble  0 of 3  [...]      grows by 2
-          jug      0 of 7  [.......]
-          Spring: 15 cups. Pours: 0, par 7.
-          Fern wants 5, Giles wants 8.
+        {twice_brewed_start}
 
         You draw 7 cups into the jug.
           thimble  0 of 3  [...]      grows by 2
@@ -102,10 +123,7 @@ test "each village keeps its game, with no journal" with scenarios {
           Dunstan wants 1, Edith wants 5.
 
         You take back 2 pours.
-          thimble  0 of 3  [...]   grows by 1
-          jug      0 of 4  [....]
-          Spring: 7 cups. Pours: 0, par 6.
-          Dunstan wants 1, Edith wants 5.
+        {nether_puddle_start}
 
         {twice_brewed}
 
@@ -117,26 +135,21 @@ test "each village keeps its game, with no journal" with scenarios {
 
         {nether_puddle}
 
-          thimble  0 of 3  [...]   grows by 1
-          jug      0 of 4  [....]
-          Spring: 7 cups. Pours: 0, par 6.
-          Dunstan wants 1, Edith wants 5.
+        {nether_puddle_start}
         """,
     )
   })
 }
 
 test "three evenings on one journal" with scenarios {
-  scenarios.run(main.main, autostart: false, () => {
+  with_game(() => {
     expect_sitting(
       "--journal j",
-      "fill thimble, serve thimble to Bram, fill thimble, serve thimble to Ada, fill thimble, fill thimble, serve thimble to Cora, next, fill jug, pour jug into thimble",
+      one_by_one(first_win) + ["next", "fill jug", "pour jug into thimble"],
       """
         {little_dripping}
 
-          thimble  0 of 1  [.]  grows by 1
-          Spring: 8 cups. Pours: 0, par 7.
-          Ada wants 2, Bram wants 1, Cora wants 4.
+        {little_dripping_start}
 
         You draw 1 cup into the thimble.
         The thimble brims, shivers, and grows from 1 to 2 cups!
@@ -183,10 +196,7 @@ test "three evenings on one journal" with scenarios {
 
         {nether_puddle}
 
-          thimble  0 of 3  [...]   grows by 1
-          jug      0 of 4  [....]
-          Spring: 7 cups. Pours: 0, par 6.
-          Dunstan wants 1, Edith wants 5.
+        {nether_puddle_start}
 
         You draw 4 cups into the jug.
           thimble  0 of 3  [...]   grows by 1
@@ -203,76 +213,63 @@ test "three evenings on one journal" with scenarios {
         """,
     )
 
-    expect_sitting(
-      "--journal j",
-      "undo, village 1, fill thimble, villages, quit",
-      """
-        {nether_puddle}
+    expect_sitting("--journal j", ["undo", "village 1", "fill thimble", "villages", "quit"], """
+      {nether_puddle}
 
-        You pick up where you left off.
-          thimble  3 of 4  [~~~.]  grows by 1
-          jug      1 of 4  [~...]
-          Spring: 3 cups. Pours: 2, par 6.
-          Dunstan wants 1, Edith wants 5.
+      You pick up where you left off.
+        thimble  3 of 4  [~~~.]  grows by 1
+        jug      1 of 4  [~...]
+        Spring: 3 cups. Pours: 2, par 6.
+        Dunstan wants 1, Edith wants 5.
 
-        You take back 1 pour.
-          thimble  0 of 3  [...]   grows by 1
-          jug      4 of 4  [~~~~]
-          Spring: 3 cups. Pours: 1, par 6.
-          Dunstan wants 1, Edith wants 5.
+      You take back 1 pour.
+        thimble  0 of 3  [...]   grows by 1
+        jug      4 of 4  [~~~~]
+        Spring: 3 cups. Pours: 1, par 6.
+        Dunstan wants 1, Edith wants 5.
 
-        {little_dripping}
+      {little_dripping}
 
-          thimble  0 of 1  [.]  grows by 1
-          Spring: 8 cups. Pours: 0, par 7.
-          Ada wants 2, Bram wants 1, Cora wants 4.
+      {little_dripping_start}
 
-        You draw 1 cup into the thimble.
-        The thimble brims, shivers, and grows from 1 to 2 cups!
-          thimble  1 of 2  [~.]  grows by 1
-          Spring: 7 cups. Pours: 1, par 7.
-          Ada wants 2, Bram wants 1, Cora wants 4.
+      You draw 1 cup into the thimble.
+      The thimble brims, shivers, and grows from 1 to 2 cups!
+        thimble  1 of 2  [~.]  grows by 1
+        Spring: 7 cups. Pours: 1, par 7.
+        Ada wants 2, Bram wants 1, Cora wants 4.
 
-        >  1  Little Dripping  par 7   served in 7, 1 pour so far
-           2  Nether Puddle    par 6   1 pour so far
-           3  Twice Brewed     par 7
-        {later_villages}
+      >  1  Little Dripping  par 7   served in 7, 1 pour so far
+         2  Nether Puddle    par 6   1 pour so far
+         3  Twice Brewed     par 7
+      {later_villages}
 
-        Goodbye.
-        """,
-    )
+      Goodbye.
+      """)
 
-    expect_sitting(
-      "--journal j 2",
-      "undo, village 1",
-      """
-        {nether_puddle}
+    expect_sitting("--journal j 2", ["undo", "village 1"], """
+      {nether_puddle}
 
-        You pick up where you left off.
-          thimble  0 of 3  [...]   grows by 1
-          jug      4 of 4  [~~~~]
-          Spring: 3 cups. Pours: 1, par 6.
-          Dunstan wants 1, Edith wants 5.
+      You pick up where you left off.
+        thimble  0 of 3  [...]   grows by 1
+        jug      4 of 4  [~~~~]
+        Spring: 3 cups. Pours: 1, par 6.
+        Dunstan wants 1, Edith wants 5.
 
-        You take back 1 pour.
-          thimble  0 of 3  [...]   grows by 1
-          jug      0 of 4  [....]
-          Spring: 7 cups. Pours: 0, par 6.
-          Dunstan wants 1, Edith wants 5.
+      You take back 1 pour.
+      {nether_puddle_start}
 
-        {little_dripping}
+      {little_dripping}
 
-        You pick up where you left off.
-          thimble  1 of 2  [~.]  grows by 1
-          Spring: 7 cups. Pours: 1, par 7.
-          Ada wants 2, Bram wants 1, Cora wants 4.
-        """,
-    )
+      You pick up where you left off.
+        thimble  1 of 2  [~.]  grows by 1
+        Spring: 7 cups. Pours: 1, par 7.
+        Ada wants 2, Bram wants 1, Cora wants 4.
+      """)
   })
 }
 
 test "a won game is picked up, undone and bettered" with scenarios {
-  scenarios.run(main.main, autostart: false, () => {
+  with_game(() => {
     write_file(
       "j",
       """
@@ -288,7 +285,7 @@ test "a won game is picked up, undone and bettered" with scenarios {
 
     expect_sitting(
       "--journal j",
-      "undo, restart, fill jug, pour jug into thimble, fill thimble, fill thimble, serve thimble to Edith, serve jug to Dunstan, village 1, villages, village 2",
+      ["undo", "restart"] + one_by_one(second_win) + ["village 1", "villages", "village 2"],
       """
         {nether_puddle}
 
@@ -305,10 +302,7 @@ test "a won game is picked up, undone and bettered" with scenarios {
           Dunstan wants 1.
 
         You take back 6 pours.
-          thimble  0 of 3  [...]   grows by 1
-          jug      0 of 4  [....]
-          Spring: 7 cups. Pours: 0, par 6.
-          Dunstan wants 1, Edith wants 5.
+        {nether_puddle_start}
 
         You draw 4 cups into the jug.
           thimble  0 of 3  [...]   grows by 1
@@ -371,17 +365,14 @@ test "a won game is picked up, undone and bettered" with scenarios {
 
         {nether_puddle}
 
-          thimble  0 of 3  [...]   grows by 1
-          jug      0 of 4  [....]
-          Spring: 7 cups. Pours: 0, par 6.
-          Dunstan wants 1, Edith wants 5.
+        {nether_puddle_start}
         """,
     )
   })
 }
 
 test "a best that doesn't win, or a journal with no end, is refused" with scenarios {
-  scenarios.run(main.main, autostart: false, () => {
+  with_game(() => {
     write_file(
       "j",
       """
@@ -402,7 +393,7 @@ test "a best that doesn't win, or a journal with no end, is refused" with scenar
       """
         The Growing Thimble journal
         at 2
-        best 1: fill thimble, serve thimble to Bram, fill thimble, serve thimble to Ada, fill thimble, fill thimble, serve thimble to Cora
+        best 1: {first_win}
         game 2: fill jug
 
         """,
@@ -415,14 +406,11 @@ test "a best that doesn't win, or a journal with no end, is refused" with scenar
 }
 
 test "two moves share a line, and undo takes back one" with scenarios {
-  scenarios.run(main.main, autostart: false, () => {
-    expect_replies("2", ["fill jug, pour jug into thimble", "undo"], """
+  with_game(() => {
+    expect_sitting("2", ["fill jug, pour jug into thimble", "undo"], """
       {nether_puddle}
 
-        thimble  0 of 3  [...]   grows by 1
-        jug      0 of 4  [....]
-        Spring: 7 cups. Pours: 0, par 6.
-        Dunstan wants 1, Edith wants 5.
+      {nether_puddle_start}
 
       You draw 4 cups into the jug.
       You pour 3 cups from the jug into the thimble.
@@ -442,13 +430,11 @@ test "two moves share a line, and undo takes back one" with scenarios {
 }
 
 test "a village is won in two lines" with scenarios {
-  scenarios.run(main.main, autostart: false, () => {
-    expect_replies("", ["f t,s Bram,f t , s t", "hint", "f t, f t, serve to Cora", "villages"], """
+  with_game(() => {
+    expect_sitting("", ["f t,s Bram,f t , s t", "hint", "f t, f t, serve to Cora", "villages"], """
       {little_dripping}
 
-        thimble  0 of 1  [.]  grows by 1
-        Spring: 8 cups. Pours: 0, par 7.
-        Ada wants 2, Bram wants 1, Cora wants 4.
+      {little_dripping_start}
 
       You draw 1 cup into the thimble.
       The thimble brims, shivers, and grows from 1 to 2 cups!
@@ -484,8 +470,8 @@ test "a village is won in two lines" with scenarios {
 }
 
 test "a refused line names its first bad move" with scenarios {
-  scenarios.run(main.main, autostart: false, () => {
-    expect_replies(
+  with_game(() => {
+    expect_sitting(
       "2",
       [
         "pour jug into thimble, fill jug",
@@ -498,10 +484,7 @@ test "a refused line names its first bad move" with scenarios {
       """
         {nether_puddle}
 
-          thimble  0 of 3  [...]   grows by 1
-          jug      0 of 4  [....]
-          Spring: 7 cups. Pours: 0, par 6.
-          Dunstan wants 1, Edith wants 5.
+        {nether_puddle_start}
 
         Move 1: The jug is empty.
 
@@ -513,27 +496,21 @@ test "a refused line names its first bad move" with scenarios {
 
         Move 1: Only moves can share a line.
 
-          thimble  0 of 3  [...]   grows by 1
-          jug      0 of 4  [....]
-          Spring: 7 cups. Pours: 0, par 6.
-          Dunstan wants 1, Edith wants 5.
+        {nether_puddle_start}
         """,
     )
   })
 }
 
 test "blank parts are skipped, and help tells of commas" with scenarios {
-  scenarios.run(main.main, autostart: false, () => {
-    expect_replies(
+  with_game(() => {
+    expect_sitting(
       "3",
       [", fill jug,, pour jug into thimble,", "undo,", " , ,", "serve jug to Fern,", "help"],
       """
         {twice_brewed}
 
-          thimble  0 of 3  [...]      grows by 2
-          jug      0 of 7  [.......]
-          Spring: 15 cups. Pours: 0, par 7.
-          Fern wants 5, Giles wants 8.
+        {twice_brewed_start}
 
         You draw 7 cups into the jug.
         You pour 3 cups from the jug into the thimble.
@@ -582,58 +559,45 @@ test "blank parts are skipped, and help tells of commas" with scenarios {
 }
 
 test "a pasted route is scored and kept in the journal" with scenarios {
-  scenarios.run(main.main, autostart: false, () => {
-    expect_replies(
-      "--journal j",
-      [
-        "fill thimble, serve thimble to Bram, fill thimble, serve thimble to Ada, fill thimble, fill thimble, serve thimble to Cora",
-        "next",
-        "fill jug, pour jug into thimble",
-      ],
-      """
-        {little_dripping}
+  with_game(() => {
+    expect_sitting("--journal j", [first_win, "next", "fill jug, pour jug into thimble"], """
+      {little_dripping}
 
-          thimble  0 of 1  [.]  grows by 1
-          Spring: 8 cups. Pours: 0, par 7.
-          Ada wants 2, Bram wants 1, Cora wants 4.
+      {little_dripping_start}
 
-        You draw 1 cup into the thimble.
-        The thimble brims, shivers, and grows from 1 to 2 cups!
-        Bram takes exactly 1 cup, and thanks you.
-        You draw 2 cups into the thimble.
-        The thimble brims, shivers, and grows from 2 to 3 cups!
-        Ada takes exactly 2 cups, and thanks you.
-        You draw 3 cups into the thimble.
-        The thimble brims, shivers, and grows from 3 to 4 cups!
-        You draw 1 cup into the thimble.
-        The thimble brims, shivers, and grows from 4 to 5 cups!
-        Cora takes exactly 4 cups, and thanks you.
-          thimble  0 of 5  [.....]  grows by 1
-          Spring: 1 cup. Pours: 7, par 7.
-          Everyone is served.
+      You draw 1 cup into the thimble.
+      The thimble brims, shivers, and grows from 1 to 2 cups!
+      Bram takes exactly 1 cup, and thanks you.
+      You draw 2 cups into the thimble.
+      The thimble brims, shivers, and grows from 2 to 3 cups!
+      Ada takes exactly 2 cups, and thanks you.
+      You draw 3 cups into the thimble.
+      The thimble brims, shivers, and grows from 3 to 4 cups!
+      You draw 1 cup into the thimble.
+      The thimble brims, shivers, and grows from 4 to 5 cups!
+      Cora takes exactly 4 cups, and thanks you.
+        thimble  0 of 5  [.....]  grows by 1
+        Spring: 1 cup. Pours: 7, par 7.
+        Everyone is served.
 
-        Little Dripping is served, in 7 pours. That's par: it can't be done in fewer.
-        You leave the thimble in the square. It could pass for a teapot now.
-        Type next to walk on, or restart to try again.
+      Little Dripping is served, in 7 pours. That's par: it can't be done in fewer.
+      You leave the thimble in the square. It could pass for a teapot now.
+      Type next to walk on, or restart to try again.
 
-        {nether_puddle}
+      {nether_puddle}
 
-          thimble  0 of 3  [...]   grows by 1
-          jug      0 of 4  [....]
-          Spring: 7 cups. Pours: 0, par 6.
-          Dunstan wants 1, Edith wants 5.
+      {nether_puddle_start}
 
-        You draw 4 cups into the jug.
-        You pour 3 cups from the jug into the thimble.
-        The thimble brims, shivers, and grows from 3 to 4 cups!
-          thimble  3 of 4  [~~~.]  grows by 1
-          jug      1 of 4  [~...]
-          Spring: 3 cups. Pours: 2, par 6.
-          Dunstan wants 1, Edith wants 5.
-        """,
-    )
+      You draw 4 cups into the jug.
+      You pour 3 cups from the jug into the thimble.
+      The thimble brims, shivers, and grows from 3 to 4 cups!
+        thimble  3 of 4  [~~~.]  grows by 1
+        jug      1 of 4  [~...]
+        Spring: 3 cups. Pours: 2, par 6.
+        Dunstan wants 1, Edith wants 5.
+      """)
 
-    expect_replies("--journal j", ["undo", "village 1", "villages"], """
+    expect_sitting("--journal j", ["undo", "village 1", "villages"], """
       {nether_puddle}
 
       You pick up where you left off.
@@ -650,9 +614,7 @@ test "a pasted route is scored and kept in the journal" with scenarios {
 
       {little_dripping}
 
-        thimble  0 of 1  [.]  grows by 1
-        Spring: 8 cups. Pours: 0, par 7.
-        Ada wants 2, Bram wants 1, Cora wants 4.
+      {little_dripping_start}
 
       >  1  Little Dripping  par 7   served in 7
          2  Nether Puddle    par 6   1 pour so far
@@ -663,14 +625,11 @@ test "a pasted route is scored and kept in the journal" with scenarios {
 }
 
 test "only restart in full takes back every pour" with scenarios {
-  scenarios.run(main.main, autostart: false, () => {
-    expect_replies("2", ["r", "f j", "p j t", "R", "restar", "undo", "Restart"], """
+  with_game(() => {
+    expect_sitting("2", ["r", "f j", "p j t", "R", "restar", "undo", "Restart"], """
       {nether_puddle}
 
-        thimble  0 of 3  [...]   grows by 1
-        jug      0 of 4  [....]
-        Spring: 7 cups. Pours: 0, par 6.
-        Dunstan wants 1, Edith wants 5.
+      {nether_puddle_start}
 
       To take back every pour, type restart in full.
 
@@ -698,23 +657,17 @@ test "only restart in full takes back every pour" with scenarios {
         Dunstan wants 1, Edith wants 5.
 
       You take back 1 pour.
-        thimble  0 of 3  [...]   grows by 1
-        jug      0 of 4  [....]
-        Spring: 7 cups. Pours: 0, par 6.
-        Dunstan wants 1, Edith wants 5.
+      {nether_puddle_start}
       """)
   })
 }
 
 test "a stray r leaves the journal's game to be picked up" with scenarios {
-  scenarios.run(main.main, autostart: false, () => {
-    expect_replies("--journal j 2", ["f j, p j t", "r", "res,", "f t, r"], """
+  with_game(() => {
+    expect_sitting("--journal j 2", ["f j, p j t", "r", "res,", "f t, r"], """
       {nether_puddle}
 
-        thimble  0 of 3  [...]   grows by 1
-        jug      0 of 4  [....]
-        Spring: 7 cups. Pours: 0, par 6.
-        Dunstan wants 1, Edith wants 5.
+      {nether_puddle_start}
 
       You draw 4 cups into the jug.
       You pour 3 cups from the jug into the thimble.
@@ -731,7 +684,7 @@ test "a stray r leaves the journal's game to be picked up" with scenarios {
       Move 2: Only moves can share a line.
       """)
 
-    expect_replies("--journal j", ["undo"], """
+    expect_sitting("--journal j", ["undo"], """
       {nether_puddle}
 
       You pick up where you left off.
@@ -750,8 +703,8 @@ test "a stray r leaves the journal's game to be picked up" with scenarios {
 }
 
 test "a line that goes on past its win gets no score" with scenarios {
-  scenarios.run(main.main, autostart: false, () => {
-    expect_replies(
+  with_game(() => {
+    expect_sitting(
       "2",
       [
         "f j, p j t, f t, f t, s t, s j, f j",
@@ -763,10 +716,7 @@ test "a line that goes on past its win gets no score" with scenarios {
       """
         {nether_puddle}
 
-          thimble  0 of 3  [...]   grows by 1
-          jug      0 of 4  [....]
-          Spring: 7 cups. Pours: 0, par 6.
-          Dunstan wants 1, Edith wants 5.
+        {nether_puddle_start}
 
         Move 7: Move 6 would win, so end the line there. No move was made.
 
@@ -804,8 +754,8 @@ test "a line that goes on past its win gets no score" with scenarios {
 }
 
 test "any part after the win is blamed, unless an earlier one is bad" with scenarios {
-  scenarios.run(main.main, autostart: false, () => {
-    expect_replies(
+  with_game(() => {
+    expect_sitting(
       "2",
       [
         "f j, p j t, f t, f t, s t",
@@ -817,10 +767,7 @@ test "any part after the win is blamed, unless an earlier one is bad" with scena
       """
         {nether_puddle}
 
-          thimble  0 of 3  [...]   grows by 1
-          jug      0 of 4  [....]
-          Spring: 7 cups. Pours: 0, par 6.
-          Dunstan wants 1, Edith wants 5.
+        {nether_puddle_start}
 
         You draw 4 cups into the jug.
         You pour 3 cups from the jug into the thimble.
@@ -860,27 +807,21 @@ test "any part after the win is blamed, unless an earlier one is bad" with scena
 const to_and_fro = ", pour thimble into jug, pour jug into thimble"
 
 test "a line of over 4,000 bytes is refused, and play goes on" with scenarios {
-  scenarios.run(main.main, autostart: false, () => {
+  with_game(() => {
     paste = "f t{to_and_fro.repeat(100)}"
-    expect_replies(
+    expect_sitting(
       "2",
       [paste[..4095], "fill jug".pad_end(4001), "look", "fill jug".pad_end(4000)],
       """
         {nether_puddle}
 
-          thimble  0 of 3  [...]   grows by 1
-          jug      0 of 4  [....]
-          Spring: 7 cups. Pours: 0, par 6.
-          Dunstan wants 1, Edith wants 5.
+        {nether_puddle_start}
 
         That line is too long, so nothing was done. Type it in shorter pieces.
 
         That line is too long, so nothing was done. Type it in shorter pieces.
 
-          thimble  0 of 3  [...]   grows by 1
-          jug      0 of 4  [....]
-          Spring: 7 cups. Pours: 0, par 6.
-          Dunstan wants 1, Edith wants 5.
+        {nether_puddle_start}
 
         You draw 4 cups into the jug.
           thimble  0 of 3  [...]   grows by 1
@@ -893,10 +834,10 @@ test "a line of over 4,000 bytes is refused, and play goes on" with scenarios {
 }
 
 test "a route that's too long to paste is still read from the journal" with scenarios {
-  scenarios.run(main.main, autostart: false, () => {
+  with_game(() => {
     route = "fill thimble{to_and_fro.repeat(100)}"
-    write_file("j", "The Growing Thimble journal\nat 2\ngame 2: {route}\nend\n")
-    expect_replies("--journal j", [route, "undo 201"], """
+    write_file("j", page(["at 2", "game 2: {route}"]))
+    expect_sitting("--journal j", [route, "undo 201"], """
       {nether_puddle}
 
       You pick up where you left off.
@@ -910,10 +851,7 @@ test "a route that's too long to paste is still read from the journal" with scen
       That line is too long, so nothing was done. Type it in shorter pieces.
 
       You take back 201 pours.
-        thimble  0 of 3  [...]   grows by 1
-        jug      0 of 4  [....]
-        Spring: 7 cups. Pours: 0, par 6.
-        Dunstan wants 1, Edith wants 5.
+      {nether_puddle_start}
       """)
   })
 }
