@@ -1,5 +1,5 @@
 // Whole sittings, with all that they print. These run the real main on a simulated machine.
-import server/scenarios { CommandResult, run_command, write_file }
+import server/scenarios { CommandResult, read_file, run_command, write_file }
 import ./helpers { first_win, one_by_one, page, second_win }
 import ./main { with_game }
 
@@ -853,5 +853,295 @@ test "a route that's too long to paste is still read from the journal" with scen
       You take back 201 pours.
       {nether_puddle_start}
       """)
+  })
+}
+
+test "each refusal gives its reason, and play goes on" with scenarios {
+  with_game(() => {
+    expect_sitting(
+      "2",
+      [
+        "undo",
+        "e t",
+        "FILL the Jug\r",
+        "f j",
+        "p j j",
+        "s j e",
+        "s j",
+        "s Edith",
+        "pour jug from thimble",
+        "serve zed",
+        "village 13",
+        "undo 0",
+        "undo 2",
+        "f t",
+        "f t",
+      ],
+      """
+        {nether_puddle}
+
+        {nether_puddle_start}
+
+        You haven't poured anything yet.
+
+        The thimble is empty.
+
+        You draw 4 cups into the jug.
+          thimble  0 of 3  [...]   grows by 1
+          jug      4 of 4  [~~~~]
+          Spring: 3 cups. Pours: 1, par 6.
+          Dunstan wants 1, Edith wants 5.
+
+        The jug is already full.
+
+        You can't pour a vessel into itself.
+
+        Edith wants exactly 5 cups, and the jug holds 4.
+
+        The jug holds 4 cups, and nobody is waiting for that.
+
+        Edith wants exactly 5 cups, and no vessel holds that.
+
+        Say it like this: pour VESSEL into VESSEL
+
+        Name a vessel or a villager there: thimble, jug, Dunstan, Edith.
+
+        The villages are numbered from 1 to 12.
+
+        Say it like this: undo [NUMBER]
+
+        You've only made 1 pour.
+
+        You draw 3 cups into the thimble. The spring runs dry.
+        The thimble brims, shivers, and grows from 3 to 4 cups!
+          thimble  3 of 4  [~~~.]  grows by 1
+          jug      4 of 4  [~~~~]
+          Spring: 0 cups. Pours: 2, par 6.
+          Dunstan wants 1, Edith wants 5.
+        Hopeless: there's enough water, but no way at all to measure it out.
+        Undo 1 pour to have a chance again, or restart.
+
+        The spring is dry.
+        """,
+    )
+  })
+}
+
+test "a refusal speaks of the game at that point in the line" with scenarios {
+  with_game(() => {
+    expect_sitting(
+      "2",
+      ["f j, p j t, s j, s Dunstan", "f j, f j", "f j, p j t, s j, f j, p j t, p j t, s t", "hint"],
+      """
+        {nether_puddle}
+
+        {nether_puddle_start}
+
+        Move 4: Dunstan has already been served.
+
+        Move 2: The jug is already full.
+
+        You draw 4 cups into the jug.
+        You pour 3 cups from the jug into the thimble.
+        The thimble brims, shivers, and grows from 3 to 4 cups!
+        Dunstan takes exactly 1 cup, and thanks you.
+        You draw 3 cups into the jug. The spring runs dry.
+        You pour 1 cup from the jug into the thimble.
+        The thimble brims, shivers, and grows from 4 to 5 cups!
+        You pour 1 cup from the jug into the thimble.
+        The thimble brims, shivers, and grows from 5 to 6 cups!
+        Edith takes exactly 5 cups, and thanks you.
+          thimble  0 of 6  [......]  grows by 1
+          jug      1 of 4  [~...]
+          Spring: 0 cups. Pours: 7, par 6.
+          Everyone is served.
+
+        Nether Puddle is served, in 7 pours. That's 1 over par.
+        You leave the thimble in the square. The sparrows are bathing in it.
+        Type next to walk on, or restart to try again.
+
+        Everyone here has been served. Type next to walk on.
+        """,
+    )
+  })
+}
+
+test "one spill outgrows two vessels, and the hint has no way on" with scenarios {
+  with_game(() => {
+    expect_sitting(
+      "6",
+      [
+        "fill thimble, fill thimble, pour thimble into walnut, fill walnut, fill walnut, "
+          + "fill walnut, fill walnut, fill walnut",
+        "empty walnut",
+        "hint",
+      ],
+      """
+        == Walnut Bottom (village 6 of 12) ==
+        The thimble rolled into a walnut shell, and the enchantment rubbed off.
+        There isn't an honest jug in the place, nor a cup to spare.
+
+          thimble  0 of 2  [..]    grows by 1
+          walnut   0 of 4  [....]  grows by 2
+          Spring: 15 cups. Pours: 0, par 10.
+          Clem wants 1, Dot wants 5, Elias wants 9.
+
+        You draw 2 cups into the thimble.
+        The thimble brims, shivers, and grows from 2 to 3 cups!
+        You draw 1 cup into the thimble.
+        The thimble brims, shivers, and grows from 3 to 4 cups!
+        You pour 3 cups from the thimble into the walnut.
+        You draw 1 cup into the walnut.
+        The walnut brims, shivers, and grows from 4 to 6 cups!
+        You draw 2 cups into the walnut.
+        The walnut brims, shivers, and grows from 6 to 8 cups!
+        You draw 2 cups into the walnut.
+        The walnut brims, shivers, and grows from 8 to 10 cups!
+        You draw 2 cups into the walnut.
+        The walnut brims, shivers, and grows from 10 to 12 cups!
+        You draw 2 cups into the walnut.
+        The walnut brims, shivers, and grows from 12 to 14 cups!
+          thimble  0 of 4    [....]            grows by 1
+          walnut   12 of 14  [~~~~~~~~~~~~..]  grows by 2
+          Spring: 3 cups. Pours: 8, par 10.
+          Clem wants 1, Dot wants 5, Elias wants 9.
+
+        You tip 12 cups from the walnut onto the cobbles.
+        Warning: the thimble has outgrown its usefulness.
+        With 3 cups left it can never brim again, though it can still hold water.
+        Warning: the walnut has outgrown its usefulness.
+        With 3 cups left it can never brim again, though it can still hold water.
+          thimble  0 of 4   [....]            can't brim again
+          walnut   0 of 14  [..............]  can't brim again
+          Spring: 3 cups. Pours: 9, par 10.
+          Clem wants 1, Dot wants 5, Elias wants 9.
+        Hopeless: the villagers still want 15 cups, and you have 3 in all.
+        Undo 1 pour to have a chance again, or restart.
+
+        Hopeless: the villagers still want 15 cups, and you have 3 in all.
+        Undo 1 pour to have a chance again, or restart.
+        """,
+    )
+  })
+}
+
+test "the last thirsty village is served, and the road goes round" with scenarios {
+  with_game(() => {
+    write_file("j", page([
+      "at 12",
+      "best 1: {first_win}",
+      "best 2: {second_win}",
+      "best 3: fill jug, pour jug into thimble, pour jug into thimble, serve thimble to Fern, fill thimble, fill thimble, serve thimble to Giles",
+      "best 4: fill pail, pour pail into thimble, fill thimble, pour thimble into pail, serve thimble to Hob, pour pail into thimble, fill thimble, serve thimble to Ivy",
+      "best 5: fill thimble, fill pail, pour thimble into jug, pour pail into thimble, pour jug into thimble, pour jug into thimble, serve thimble to Bess, fill thimble, serve thimble to Ansel",
+      "best 6: fill walnut, pour walnut into thimble, pour walnut into thimble, serve walnut to Clem, fill walnut, pour thimble into walnut, pour thimble into walnut, serve walnut to Elias, fill walnut, serve walnut to Dot",
+      "best 7: fill pail, pour pail into thimble, serve pail to Gil, pour thimble into pail, fill pail, pour pail into thimble, serve thimble to Flora, fill thimble, fill thimble, serve thimble to Hester",
+      "best 8: fill thimble, fill thimble, fill thimble, fill thimble, pour thimble into jug, serve thimble to Agnes, fill thimble, pour jug into thimble, serve jug to Isaac, pour thimble into jug, serve thimble to Barnaby",
+      "best 9: fill thimble, fill thimble, pour thimble into jug, serve thimble to Cecily, pour jug into thimble, fill jug, pour jug into thimble, pour thimble into pail, pour pail into jug, serve pail to Davy, fill pail, pour jug into pail, serve pail to Effie",
+      "best 10: fill thimble, fill thimble, fill shell, pour shell into pail, fill shell, pour thimble into shell, pour pail into shell, serve pail to Finn, pour shell into pail, pour pail into thimble, fill thimble, serve thimble to Hugh, serve pail to Greta",
+      "best 11: fill thimble, fill thimble, fill pail, pour thimble into jug, empty thimble, pour jug into thimble, pour pail into jug, pour jug into thimble, serve jug to Ida, pour thimble into jug, serve thimble to Alfred, fill thimble, pour jug into thimble, serve thimble to Bridget",
+    ]))
+
+    expect_sitting(
+      "--journal j",
+      [
+        "next",
+        "fill mug, pour mug into thimble, serve mug to Cuthbert, pour thimble into mug, "
+          + "fill thimble, fill thimble, pour thimble into jug, serve thimble to Daisy, "
+          + "pour jug into thimble, fill jug, pour jug into thimble, fill jug, "
+          + "pour jug into thimble, pour thimble into mug, serve thimble to Gran, "
+          + "fill thimble, pour mug into thimble, serve thimble to Emery",
+        "villages",
+        "next",
+      ],
+      """
+        == Wellsworth (village 12 of 12) ==
+        The tailor is home, and this is the last thimble that she has.
+        The whole family has come out to see what it will amount to.
+
+          thimble  0 of 1  [.]       grows by 5
+          mug      0 of 3  [...]
+          jug      0 of 6  [......]
+          Spring: 31 cups. Pours: 0, par 18.
+          Cuthbert wants 2, Daisy wants 5, Emery wants 8, Gran wants 14.
+
+        This is the last thirsty village.
+          thimble  0 of 1  [.]       grows by 5
+          mug      0 of 3  [...]
+          jug      0 of 6  [......]
+          Spring: 31 cups. Pours: 0, par 18.
+          Cuthbert wants 2, Daisy wants 5, Emery wants 8, Gran wants 14.
+
+        You draw 3 cups into the mug.
+        You pour 1 cup from the mug into the thimble.
+        The thimble brims, shivers, and grows from 1 to 6 cups!
+        Cuthbert takes exactly 2 cups, and thanks you.
+        You pour 1 cup from the thimble into the mug.
+        You draw 6 cups into the thimble.
+        The thimble brims, shivers, and grows from 6 to 11 cups!
+        You draw 5 cups into the thimble.
+        The thimble brims, shivers, and grows from 11 to 16 cups!
+        You pour 6 cups from the thimble into the jug.
+        Daisy takes exactly 5 cups, and thanks you.
+        You pour 6 cups from the jug into the thimble.
+        You draw 6 cups into the jug.
+        You pour 6 cups from the jug into the thimble.
+        You draw 6 cups into the jug.
+        You pour 4 cups from the jug into the thimble.
+        The thimble brims, shivers, and grows from 16 to 21 cups!
+        You pour 2 cups from the thimble into the mug.
+        Gran takes exactly 14 cups, and thanks you.
+        The thimble has stopped growing.
+        With 10 cups left it can never brim again, though it can still hold water.
+        You draw 5 cups into the thimble. The spring runs dry.
+        You pour 3 cups from the mug into the thimble.
+        Emery takes exactly 8 cups, and thanks you.
+          thimble  0 of 21  [.....................]  grows by 5
+          mug      0 of 3   [...]
+          jug      2 of 6   [~~....]
+          Spring: 0 cups. Pours: 18, par 18.
+          Everyone is served.
+
+        Wellsworth is served, in 18 pours. That's par: it can't be done in fewer.
+        The thimble settles into the ground with a sigh. The village has a well.
+        Every village is served, and the tailor mends her pocket at last.
+        Type villages to see your scores.
+
+           1  Little Dripping  par 7   served in 7
+           2  Nether Puddle    par 6   served in 6
+           3  Twice Brewed     par 7   served in 7
+           4  Odd Ending       par 8   served in 8
+           5  Market Sopping   par 9   served in 9
+           6  Walnut Bottom    par 10  served in 10
+           7  Great Gulping    par 10  served in 10
+           8  Long Swallow     par 11  served in 11
+           9  Threadbare       par 13  served in 13
+          10  Snail's Pace     par 13  served in 13
+          11  Much Spilling    par 14  served in 14
+        > 12  Wellsworth       par 18  served in 18
+        Type village and a number to go there.
+
+        {little_dripping}
+
+        {little_dripping_start}
+        """,
+    )
+  })
+}
+
+test "a journal with a move cut short, or a won game in another village, is left untouched"
+    with scenarios {
+  with_game(() => {
+    contents = each(
+      page(["at 2", "game 1: fill thimble", "game 2: f j"]),
+      page(["at 1", "best 2: {second_win}", "game 2: {second_win}"]),
+    )
+    write_file("j", contents)
+    expect run_command("--journal j", input: "look\n") == CommandResult {
+      exit_code: 2,
+      stderr: "thimble: the journal j is damaged: line 4 is wrong or missing\n",
+    }
+
+    expect read_file("j") == contents
   })
 }
