@@ -56,8 +56,8 @@ pub fn Journey.respond(edit self, line: [u8]) -> Text {
   // Nothing that's done in one village changes another's game or score.
   claim spares_other_villages(was, self)
 
-  // Each warning that any of the line's moves has earned is in the reply.
-  claim if @number() == was.number() { @is_warned_in(result, was.game.pours()) }
+  // Each notice that any of the line's moves has earned is in the reply.
+  claim if @number() == was.number() { @has_notices_in(result, was.game.pours()) }
 
   // When the game changes, the reply has the square as it stands afterward. An earlier square could
   // say "Hopeless" of a game that isn't.
@@ -111,7 +111,7 @@ fn Journey.play(edit self, moves: [Move]) -> Text {
   }
 
   claim @number() == was.number() and spares_other_villages(was, self)
-  claim @is_shown_in(result) and @is_warned_in(result, was.game.pours())
+  claim @is_shown_in(result) and @has_notices_in(result, was.game.pours())
 
   proof agrees_with_its_moves(@number(), @game)
   village = @village()
@@ -123,14 +123,14 @@ fn Journey.play(edit self, moves: [Move]) -> Text {
     invariant every pours in was.game.pours() + 1..=@game.pours() {
       any then: Game {
         is_stage_of(@game, pours, then)
-          and every warning in screen.warnings(village, then) { passages.has(warning) }
+          and every notice in screen.notices(village, then) { passages.has(notice) }
       }
     }
 
     before = copy @game.position()
     @game.make(move) catch _ { panic("each move is allowed") }
     passages.push(screen.narration(village, move, before, @game.position()))
-    passages.append(screen.warnings(village, @game))
+    passages.append(screen.notices(village, @game))
   }
 
   @progress.record(@game)

@@ -1,21 +1,22 @@
-// When a vessel has outgrown its usefulness, and when it has only stopped growing.
+// Which notice a move earns a vessel: that it has only stopped growing, or a warning that it has
+// outgrown its usefulness. The words "warning" and "outgrown" are kept for a lost game.
 import ./game { Game, cannot_be_won, follows }
 import ./position { Cups, Move, Position, Vessel }
 import ./solver { played, shortest_win }
 
 part proofs/outgrowing
 
-pub type Warning =
-  | should_be_smaller(size: Cups, overflow: Cups)
-  | too_big_to_brim  // It can never brim again, and the position is hopeless.
+pub type Notice =
+  | should_be_smaller(size: Cups, overflow: Cups)  // A warning that its size has lost the game.
+  | outgrown  // A warning that it can never brim again, in a position that's hopeless.
   | stopped_growing  // It can never brim again, but the puzzle can still be won.
 
-// Returns the warning that the game's last move has earned the vessel, if any.
-pub fn warning(game: Game, vessel: Int) -> Warning? {
+// Returns the notice that the game's last move has earned the vessel, if any.
+pub fn notice(game: Game, vessel: Int) -> Notice? {
   require game.pours() > 0, 0 <= vessel < game.position().vessels.size
 
-  // A warning is given just when one is due.
-  claim (result is not none) == is_warning_due(game, vessel)
+  // A notice is given just when one is due.
+  claim (result is not none) == is_notice_due(game, vessel)
 
   // While there's a way to win, a vessel has only stopped growing. Once there's none, it's
   // outgrown.
@@ -24,7 +25,7 @@ pub fn warning(game: Game, vessel: Int) -> Warning? {
   }
 
   // What it says is true, and a size that would have saved the game is always told.
-  claim if result is some(:too_big_to_brim | :stopped_growing) {
+  claim if result is some(:outgrown | :stopped_growing) {
     has_just_become_too_big(game, vessel) and not is_to_blame(game, vessel)
   }
 
@@ -50,14 +51,14 @@ pub fn warning(game: Game, vessel: Int) -> Warning? {
   }
 
   before = game.position_after(game.pours() - 1)
-  if is_outgrown(game.position(), vessel) and not is_outgrown(before, vessel) {
-    if game.is_hopeless() { :too_big_to_brim } else { :stopped_growing }
+  if is_too_big_to_brim(game.position(), vessel) and not is_too_big_to_brim(before, vessel) {
+    if game.is_hopeless() { :outgrown } else { :stopped_growing }
   } else {
     none
   }
 }
 
-pub spec fn is_warning_due(game: Game, vessel: Int) -> Bool {
+pub spec fn is_notice_due(game: Game, vessel: Int) -> Bool {
   not game.position().is_won()
     and (has_just_become_too_big(game, vessel) or is_to_blame(game, vessel))
 }
@@ -79,7 +80,7 @@ spec fn is_to_blame(game: Game, vessel: Int) -> Bool {
 }
 
 // True if the vessel is enchanted, and bigger than all the water that's left.
-pub fn is_outgrown(position: Position, vessel: Int) -> Bool {
+pub fn is_too_big_to_brim(position: Position, vessel: Int) -> Bool {
   require 0 <= vessel < position.vessels.size
   claim result == is_too_big(position, vessel)
 
@@ -110,6 +111,7 @@ pub fn is_outgrown(position: Position, vessel: Int) -> Bool {
     and position.vessels[vessel].capacity > position.water_left()
 }
 
+// What the claims mean by too big to brim. It's kept apart from the code above on purpose.
 spec fn is_too_big(position: Position, vessel: Int) -> Bool {
   position.vessels.get(vessel) is some(now)
     and now.growth > 0

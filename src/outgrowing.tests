@@ -13,12 +13,12 @@ fn square(spring: Cups, thimble: Cups = 0, jug: Cups = 0, wants: Cups = 1) -> Po
   }
 }
 
-test "a vessel is outgrown just when all the water together falls short of its brim" {
-  expect not is_outgrown(square(2, thimble: 1, jug: 1), 0)
-  expect is_outgrown(square(1, thimble: 1, jug: 1), 0)
+test "a vessel is too big to brim just when all the water together falls short of it" {
+  expect not is_too_big_to_brim(square(2, thimble: 1, jug: 1), 0)
+  expect is_too_big_to_brim(square(1, thimble: 1, jug: 1), 0)
 }
 
-test "an ordinary jug is never outgrown" { expect not is_outgrown(square(1), 1) }
+test "an ordinary jug is never too big to brim" { expect not is_too_big_to_brim(square(1), 1) }
 
 // Fills a lone thimble of 1, again and again.
 fn useful_size_after(fills: Int, wants: [Cups], growth: Cups = 1, spring: Cups = 4) -> Int? {
@@ -61,7 +61,7 @@ test "there's none if it hasn't grown, or if no size would help" {
   expect useful_size_after(3, [2, 3]) is none
 }
 
-// A warning's search begins at a position that play may never reach, so it needs its own limit.
+// A notice's search begins at a position that play may never reach, so it needs its own limit.
 test "even if vessels could shrink, no village has more than 150,000 positions to search" {
   set_time_limit(120s)
   start = villages.all[each(0..villages.count)].start

@@ -2,7 +2,7 @@
 import unicode
 import ./commands { Verb, cups, spelling }
 import ./game { Game, cannot_be_won }
-import ./outgrowing { Warning, is_outgrown, is_warning_due, warning }
+import ./outgrowing { Notice, is_notice_due, is_too_big_to_brim, notice }
 import ./position { Move, Position, Refusal }
 import ./progress { Progress }
 import ./villages { Village }
@@ -97,7 +97,7 @@ fn picture_of_square(village: Village, game: Game) -> Text {
 
 fn remark(position: Position, at: Int) -> Text {
   vessel = position.vessels[at]
-  if is_outgrown(position, at) and not position.is_won() { return "can't brim again" }
+  if is_too_big_to_brim(position, at) and not position.is_won() { return "can't brim again" }
   if vessel.is_enchanted() { "grows by {vessel.growth}" } else { "" }
 }
 
@@ -131,37 +131,33 @@ pub fn narration(village: Village, move: Move, before: Position, after: Position
 }
 
 // Tells of each vessel that outgrew its usefulness, or stopped growing, in the last move.
-pub fn warnings(village: Village, game: Game) -> List<Text> {
+pub fn notices(village: Village, game: Game) -> List<Text> {
   require game.pours() > 0
   claim every at in 0..game.position().vessels.size {
-    if warning(game, at) is some(due) {
-      result.has(warning_text(village, game.position(), at, due))
-    }
+    if notice(game, at) is some(due) { result.has(notice_text(village, game.position(), at, due)) }
   }
 
   claim result.size
-    == range_list(0, game.position().vessels.size).count(at => is_warning_due(game, at))
+    == range_list(0, game.position().vessels.size).count(at => is_notice_due(game, at))
 
   var found = List<Text>()
   for at in 0..game.position().vessels.size {
-    invariant found.size == range_list(0, at).count(done => is_warning_due(game, done))
+    invariant found.size == range_list(0, at).count(done => is_notice_due(game, done))
 
-    if warning(game, at) is some(due) {
-      found.push(warning_text(village, game.position(), at, due))
-    }
+    if notice(game, at) is some(due) { found.push(notice_text(village, game.position(), at, due)) }
   }
 
   found
 }
 
-fn warning_text(village: Village, position: Position, vessel: Int, due: Warning) -> Text {
+fn notice_text(village: Village, position: Position, vessel: Int, due: Notice) -> Text {
   proved require due is :stopped_growing or cannot_be_won(position)
 
   name = village.vessel_names[vessel]
   heading = if due is :stopped_growing {
     "The {name} has stopped growing."
   } else {
-    outgrown(name, position)
+    warning(name, position)
   }
 
   reason = match due {
@@ -173,7 +169,7 @@ fn warning_text(village: Village, position: Position, vessel: Int, due: Warning)
         "{wish}\nThat would put {cups(overflow)} back in the spring."
       }
     }
-    :too_big_to_brim | :stopped_growing => "With {cups(position.water_left())} left it can never brim again, though it can still hold water."
+    :outgrown | :stopped_growing => "With {cups(position.water_left())} left it can never brim again, though it can still hold water."
   }
 
   "{heading}\n{reason}"
@@ -181,7 +177,7 @@ fn warning_text(village: Village, position: Position, vessel: Int, due: Warning)
 
 // The player is only ever told this by this function, and its caller has to prove that there's no
 // way to win.
-fn outgrown(name: Str, position: Position) -> Text {
+fn warning(name: Str, position: Position) -> Text {
   proved require cannot_be_won(position)
 
   "Warning: the {name} has outgrown its usefulness."

@@ -1,6 +1,5 @@
 // Compares what's printed with a plain account of the same game. The account keeps its own history,
-// and relies only on the proved rules and search, so it shares nothing with the wording or
-// warnings.
+// and relies only on the proved rules and search, so it shares nothing with the wording or notices.
 import ./helpers { new_journey }
 import ./journey { Journey }
 import ./position { Vessel }
@@ -32,7 +31,7 @@ fn can_win(position: Position) -> Bool { shortest_win(position) is not none }
 fn Account.make(edit self, move: Move) -> List<Text> {
   before = copy @now()
   @history.push(before.after(move) else panic("the move is allowed"))
-  @story(move, before) + @warnings(before) + @square()
+  @story(move, before) + @notices(before) + @square()
 }
 
 fn Account.story(self, move: Move, before: Position) -> List<Text> {
@@ -61,7 +60,7 @@ fn Account.story(self, move: Move, before: Position) -> List<Text> {
   [told, "The {names[at]} brims, shivers, and grows from {was.capacity} to {grown} cups!"]
 }
 
-fn Account.warnings(self, before: Position) -> List<Text> {
+fn Account.notices(self, before: Position) -> List<Text> {
   if @now().is_won() { return [] }
 
   is_lost = not can_win(@now()) and can_win(before)
@@ -215,7 +214,7 @@ test "a vessel holds whatever a reply says that it holds" (
   village = villages.numbered(number)
   moves = village.start.candidate_moves()
 
-  // The thimble then bails out the spring, so that every game meets warnings as well as refusals.
+  // The thimble then bails out the spring, so that every game meets notices as well as refusals.
   round: List<Move> = [:fill(0), :serve(0, 0), :empty(0)]
   bailing = List.filled_by(18, at => round[at % round.size])
   var journey = new_journey(number), position = copy village.start

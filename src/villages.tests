@@ -29,10 +29,10 @@ test "every village's first vessel is an enchanted thimble" {
   expect place.vessel_names[0] == "thimble" and place.start.vessels[0].is_enchanted()
 }
 
-// A warning only comes with a move, and an enchanted vessel that began full might never brim.
-test "every vessel starts with room, and none starts outgrown" {
+// A notice only comes with a move, and an enchanted vessel that began full might never brim.
+test "every vessel starts with room, and none starts too big to brim" {
   start = all[each(0..all.size)].start
   for at, vessel in start.vessels {
-    expect vessel.water < vessel.capacity and not outgrowing.is_outgrown(start, at)
+    expect vessel.water < vessel.capacity and not outgrowing.is_too_big_to_brim(start, at)
   }
 }

@@ -102,12 +102,12 @@ spec fn Journey.is_shown_in(self, reply: Str) -> Bool {
   reply.contains(screen.square(@village(), @game))
 }
 
-// True if the reply has the warnings of the game as it stood after each pour since those.
-spec fn Journey.is_warned_in(self, reply: Str, earlier_pours: Int) -> Bool {
+// True if the reply has the notices of the game as it stood after each pour since those.
+spec fn Journey.has_notices_in(self, reply: Str, earlier_pours: Int) -> Bool {
   every pours in earlier_pours + 1..=@game.pours() {
     any then: Game {
       is_stage_of(@game, pours, then)
-        and every warning in screen.warnings(@village(), then) { reply.contains(warning) }
+        and every notice in screen.notices(@village(), then) { reply.contains(notice) }
     }
   }
 }
