@@ -1,20 +1,10 @@
+import ./random_play { QuickVillage, Step, Steps, first_wanted, moves_for }
 import ./villages
-
-type Choice = Int where 0 <= it <= 23
-type Step = best_move | any_move(Choice)
-type Steps = List<Step> where it.size <= 16
 
 fn game_after(start: Position, steps: [Step]) -> Game {
   var game = Game(start)
   for step in steps {
-    moves = match step {
-      :best_move => copy game.best_route()?.first_items(1) else []
-      :any_move(_) =>
-        game.position().candidate_moves().filter(move => game.position().refusal(move) is none)
-    }
-
-    choice = if step is :any_move(number) { number } else { 0 }
-    if moves.size > 0 { game.make(moves[choice % moves.size]) }
+    for move in moves_for(step, game.position()) { game.make(move) }
   }
 
   game
@@ -32,11 +22,10 @@ fn expect_same_as_replayed(take game: Game) {
   }
 }
 
-type EarlyVillage = Int where 1 <= it <= 9  // These have the quickest searches.
-
-test "a replayed game is the game that was played" (number: EarlyVillage, steps: Steps) {
+test "a replayed game is the game that was played" (number: QuickVillage, steps: Steps) {
   set_time_limit(120s)
-  expect_same_as_replayed(game_after(villages.numbered(number).start, steps))
+  allowed = first_wanted(16, steps, step => step is :best_move | :allowed_move(_))
+  expect_same_as_replayed(game_after(villages.numbered(number).start, allowed))
 }
 
 test "a replayed game knows which pour lost it" {

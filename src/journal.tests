@@ -1,5 +1,6 @@
 import ./helpers { first_win, journey_after, new_journey, one_by_one, page, second_win }
 import ./journey { Journey }
+import ./random_play { Steps, lines_for }
 
 // Three ways to win the second village.
 const opening = "fill jug, pour jug into thimble"
@@ -169,33 +170,13 @@ test "a damaged journal is refused, unless it's just what play would write" (
   }
 }
 
-type Choice = Int where 0 <= it <= 23
-type EarlyVillage = Int where 1 <= it <= 3
-type Step = try_move(Choice) | take_hint | win | undo | restart | next | visit(EarlyVillage)
-type Steps = List<Step> where it.size <= 24
-
-fn lines_for(step: Step, progress: Progress) -> List<Text> {
-  village = villages.numbered(progress.number)
-  moves = village.start.candidate_moves()
-  best = (copy progress.game_in_hand().best_route() else []).map(move => spelling(move, village))
-  match step {
-    :try_move(choice) => [spelling(moves[choice % moves.size], village)]
-    :take_hint => copy best.first_items(1)
-    :win => best
-    :undo => ["undo"]
-    :restart => ["restart"]
-    :next => ["next"]
-    :visit(number) => ["village {number}"]
-  }
-}
-
 test "a player who stops and starts before each line sees just what one who plays on does" (
   steps: Steps,
 ) {
   set_time_limit(120s)
   var journey = new_journey(1), saved = encode(journey.progress)
-  for step in steps {
-    for line in lines_for(step, journey.progress) {
+  for step in steps[..24] {
+    for line in lines_for(step, journey) {
       var resumed = Journey.resumed(decode(saved))
       expect resumed.progress == journey.progress and resumed.greeting() == journey.greeting()
       expect resumed.respond(line) == journey.respond(line)

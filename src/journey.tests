@@ -1,4 +1,5 @@
 import ./helpers { first_win, journey_after, new_journey, one_by_one, reply, second_win }
+import ./random_play { Steps, first_wanted, lines_for }
 
 test "a new journey stands at its village's start, with no games or scores" {
   number = each(1..=villages.count)
@@ -485,10 +486,6 @@ test "the biggest thimble fits in 80 columns" {
   expect shown.contains("31 of 36") and shown.lines().all(line => line.size <= 80)
 }
 
-type Pick = Int where 0 <= it <= 11
-type Step = fill(Pick) | pour(Pick, Pick) | empty(Pick) | serve(Pick) | undo | take_hint
-type Steps = List<Step> where it.size <= 16
-
 // Adds up the spring and the vessels as they're printed.
 fn water_shown(square: Str) -> Int {
   square.lines().sum(line => {
@@ -504,28 +501,20 @@ test "the water on the screen only changes by what the story says was served or 
   steps: Steps,
 ) {
   set_time_limit(120s)
-  names = villages.numbered(number).vessel_names
   var journey = new_journey(number)
-  for step in steps {
-    line = match step {
-      :fill(a) => "fill {names[a % names.size]}"
-      :pour(a, b) => "pour {names[a % names.size]} {names[b % names.size]}"
-      :empty(a) => "empty {names[a % names.size]}"
-      :serve(a) => "serve {names[a % names.size]}"
-      :undo => "undo"
-      :take_hint => "{journey.respond("hint").trim_prefix("Try: ").cut('.').0}"
-    }
+  for step in first_wanted(16, steps, each => each is not :restart | :next | :visit(_)) {
+    for line in lines_for(step, journey) {
+      before = water_shown(journey.respond("look"))
+      said = journey.respond(line)
+      gone = match said.words().list() {
+        ["You", "take", "back", ..] => continue
+        ["You", "tip", cups, ..] | [_, "takes", "exactly", cups, ..] =>
+          cups.to_int() else panic("it's a number")
+        else => 0
+      }
 
-    before = water_shown(journey.respond("look"))
-    said = journey.respond(line)
-    gone = match said.words().list() {
-      ["You", "take", "back", ..] => continue
-      ["You", "tip", cups, ..] | [_, "takes", "exactly", cups, ..] =>
-        cups.to_int() else panic("it's a number")
-      else => 0
+      expect water_shown(journey.respond("look")) == before - gone
+      expect said.lines().all(printed => printed.size <= 80)
     }
-
-    expect water_shown(journey.respond("look")) == before - gone
-    expect said.lines().all(printed => printed.size <= 80)
   }
 }

@@ -2,6 +2,7 @@
 import ./helpers { first_win, journey_after, new_journey, reply }
 import ./journal
 import ./journey { Journey }
+import ./random_play { QuickVillage, Step, Steps, lines_for }
 
 // Returns the reply to a line that has to change nothing.
 fn refusal(number: villages.Number, line: Str, earlier: Str = "") -> Text {
@@ -109,42 +110,39 @@ test "a notice follows the move that earned it, even in the middle of a line" {
     """)
 }
 
-type EarlyVillage = Int where 1 <= it <= 9  // These have the quickest searches.
-type Choice = Int where 0 <= it <= 23
-type Step = hinted | rest_of_win | allowed(Choice) | any_move(Choice) | serve_by_name(Choice)
-type Line = List<Step> where 2 <= it.size <= 5
-type Lines = List<Line> where it.size <= 5
+type LineSize = Int where 2 <= it <= 5
+type LineSizes = List<LineSize> where it.size <= 5
 
-// What to type for that step, as the game now stands.
-fn parts_for(step: Step, journey: Journey) -> List<Text> {
-  village = villages.numbered(journey.progress.number)
-  game = journey.progress.game_in_hand()
-  moves = village.start.candidate_moves()
-  allowed = moves.filter(move => game.position().refusal(move) is none)
-  best = copy game.best_route() else []
-  names = village.vessel_names + village.villager_names
-  chosen: List<Move> = match step {
-    :hinted if best.size > 0 => [best[0]]
-    :rest_of_win if best.size > 0 => best
-    :allowed(choice) if allowed.size > 0 => [allowed[choice % allowed.size]]
-    :any_move(choice) => [moves[choice % moves.size]]
-    :serve_by_name(choice) => return ["serve {names[choice % names.size]}"]
-    else => [moves[0]]
+// Shares out the steps that are moves among lines of those sizes, for as long as they last.
+fn shared_out(steps: [Step], sizes: [LineSize]) -> List<List<Step>> {
+  moves = steps.filter(step => step is not :take_hint | :undo | :restart | :next | :visit(_))
+  var lines = List<List<Step>>(), used = 0
+  for size in sizes {
+    if used + size > moves.size { break }
+    lines.push(moves[used..used + size])
+    used += size
   }
 
-  chosen.map(move => commands.spelling(move, village))
+  lines
+}
+
+// Each step gives at least one part, so that a line goes on after a win or a loss.
+fn parts_for(step: Step, journey: Journey) -> List<Text> {
+  parts = lines_for(step, journey)
+  if parts.is_empty() { ["fill thimble"] } else { parts }
 }
 
 test "a line does just what its moves do one by one, or else nothing" (
-  number: EarlyVillage,
-  lines: Lines,
+  number: QuickVillage,
+  steps: Steps,
+  sizes: LineSizes,
 ) {
   set_time_limit(120s)
   var joined = new_journey(number)
-  for steps in lines {
+  for line in shared_out(steps, sizes) {
     var single = copy joined, parts = List<Text>(), story = "", ending = ""
     var first_refusal: Text? = none
-    for step in steps {
+    for step in line {
       for words in parts_for(step, single) {
         if single.progress.has_won_game(number) and not joined.progress.has_won_game(number) {
           advice = "Move {parts.size} would win, so end the line there. No move was made."

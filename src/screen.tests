@@ -3,6 +3,7 @@
 import ./helpers { new_journey }
 import ./journey { Journey }
 import ./position { Vessel }
+import ./random_play { Choice, Steps, allowed_moves, first_wanted, moves_for }
 import ./solver { shortest_win }
 
 data Account { village: Village, par: Int, history: List<Position> }
@@ -146,11 +147,6 @@ fn expect_same_move(edit journey: Journey, edit account: Account, move: Move) {
   expect printed.map(line => line.words().list().join(" ")) == account.make(move)
 }
 
-fn allowed_moves(position: Position) -> List<Move> {
-  if position.is_won() { return [] }
-  position.candidate_moves().filter(move => position.refusal(move) is none)
-}
-
 test "every move on or just off a village's best route is told as the account tells it" {
   set_time_limit(120s)
   number = each(1..=villages.count)
@@ -165,25 +161,16 @@ test "every move on or just off a village's best route is told as the account te
   }
 }
 
-type Choice = Int where 0 <= it <= 23
-type Step = best_move | any_move(Choice) | undo
-type Steps = List<Step> where it.size <= 24
-
 test "a wandering game is told as the account tells it" (number: villages.Number, steps: Steps) {
   set_time_limit(120s)
   var journey = new_journey(number), account = Account(number)
-  for step in steps {
-    moves = allowed_moves(account.now())
-    match step {
-      :best_move => if shortest_win(account.now()) is some([best, ..]) {
-        expect_same_move(edit journey, edit account, best)
-      }
-      :any_move(choice) => if moves.size > 0 {
-        expect_same_move(edit journey, edit account, moves[choice % moves.size])
-      }
-      :undo => {
-        _ = journey.respond("undo")
-        account.history.truncate(max(account.history.size - 1, 1))
+  for step in first_wanted(24, steps, each => each is :best_move | :allowed_move(_) | :undo) {
+    if step is :undo {
+      _ = journey.respond("undo")
+      account.history.truncate(max(account.history.size - 1, 1))
+    } else if not account.now().is_won() {
+      for move in moves_for(step, account.now()) {
+        expect_same_move(edit journey, edit account, move)
       }
     }
   }
@@ -202,8 +189,7 @@ fn expect_true_contents(reply: Str, village: Village, position: Position) {
   }
 }
 
-type Attempt = Int where 0 <= it <= 26
-type Attempts = List<Attempt> where it.size <= 24
+type Attempts = List<Choice> where it.size <= 24
 
 // The account has its own copy of each sentence, so it would agree with one that's false.
 test "a vessel holds whatever a reply says that it holds" (
@@ -212,13 +198,13 @@ test "a vessel holds whatever a reply says that it holds" (
 ) {
   set_time_limit(120s)
   village = villages.numbered(number)
-  moves = village.start.candidate_moves()
+  moves = attempts.flat_map(choice => moves_for(:any_move(choice), village.start))
 
   // The thimble then bails out the spring, so that every game meets notices as well as refusals.
   round: List<Move> = [:fill(0), :serve(0, 0), :empty(0)]
   bailing = List.filled_by(18, at => round[at % round.size])
   var journey = new_journey(number), position = copy village.start
-  for move in attempts.map(attempt => moves[attempt % moves.size]) + bailing {
+  for move in moves + bailing {
     position = position.after(move) else position
     expect_true_contents(journey.respond(spelling(move, village)), village, position)
   }
