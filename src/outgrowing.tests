@@ -61,44 +61,48 @@ test "there's none if it hasn't grown, or if no size would help" {
   expect useful_size_after(3, [2, 3]) is none
 }
 
-// A notice's search begins at a position that play may never reach, so it needs its own limit.
+// Returns every position that a search from any of these could meet, and expects at most 150,000. A
+// notice's search begins at a position that play may never reach, so it needs its own limit.
+fn search_within_limit(
+  starts: [Position],
+  neighbors: fn(Position) -> List<Position>,
+) -> Set<Position> {
+  var seen = Set.of(starts), unexplored = seen.keys()
+  while unexplored.pop() is some(position) {
+    for next in neighbors(position) {
+      if next.water_left() >= next.water_wanted() and seen.add(next) { unexplored.push(next) }
+    }
+
+    expect seen.size <= 150_000
+  }
+
+  seen
+}
+
+fn after_each_move(position: Position) -> List<Position> {
+  position.candidate_moves().filter_map(move => position.after(move))
+}
+
 test "even if vessels could shrink, no village has more than 150,000 positions to search" {
   set_time_limit(120s)
   start = villages.all[each(0..villages.count)].start
-  var seen = Set.of([start]), unexplored: List<Position> = [start]
-  while unexplored.pop() is some(position) {
-    var neighbors = position.candidate_moves().filter_map(move => position.after(move))
+  _ = search_within_limit([start], position => {
+    var neighbors = after_each_move(position)
     for at, vessel in position.vessels {
       if vessel.capacity > start.vessels[at].capacity {
         neighbors.push(shrunk(position, at, vessel.capacity - vessel.growth))
       }
     }
 
-    for next in neighbors {
-      if next.water_left() >= next.water_wanted() and seen.add(next) { unexplored.push(next) }
-    }
-
-    expect seen.size <= 150_000
-  }
-}
-
-// Every position that a search from any of these could meet.
-fn searched_from(starts: [Position]) -> Set<Position> {
-  var seen = Set.of(starts), unexplored = seen.keys()
-  while unexplored.pop() is some(position) {
-    for next in position.candidate_moves().filter_map(move => position.after(move)) {
-      if next.water_left() >= next.water_wanted() and seen.add(next) { unexplored.push(next) }
-    }
-  }
-
-  seen
+    neighbors
+  })
 }
 
 test "even with an overflow put back, no village has more than 150,000 positions to search" {
   set_time_limit(120s)
   start = villages.all[each(0..villages.count)].start
   var starts = List<Position>()
-  for position in searched_from([start]) {
+  for position in search_within_limit([start], after_each_move) {
     for at, vessel in position.vessels {
       if not vessel.is_enchanted() { continue }
       for size in start.vessels[at].capacity..vessel.capacity by vessel.growth {
@@ -107,5 +111,5 @@ test "even with an overflow put back, no village has more than 150,000 positions
     }
   }
 
-  expect searched_from(starts).size <= 150_000
+  _ = search_within_limit(starts, after_each_move)
 }
