@@ -204,15 +204,4 @@ fn serving_to(villager: Int, village: Village, position: Position) -> Move {
   :serve(vessel, villager)
 }
 
-// The line that would make this move.
-pub fn spelling(move: Move, village: Village) -> Text {
-  names = village.vessel_names
-  match move {
-    :fill(vessel) => "fill {names[vessel]}"
-    :pour(source, receiver) => "pour {names[source]} into {names[receiver]}"
-    :empty(vessel) => "empty {names[vessel]}"
-    :serve(vessel, villager) => "serve {names[vessel]} to {village.villager_names[villager]}"
-  }
-}
-
 pub fn cups(count: Int) -> Text { count.with_noun("cup", "cups") }

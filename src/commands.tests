@@ -92,7 +92,7 @@ test "h means help, and a hint takes two letters" {
 test "every move's spelling reads back as that move" {
   village = villages.all[each(0..villages.all.size)]
   for move in village.start.candidate_moves() {
-    expect parse(spelling(move, village), village, village.start) == :make(move)
+    expect parse(village.spelling(move), village, village.start) == :make(move)
   }
 }
 
@@ -166,7 +166,7 @@ fn shortenings(line: Str) -> List<Text> {
 test "cutting any of a line's words short doesn't change what it means" {
   village = villages.all[each(0..villages.all.size)]
   others: List<Text> = ["undo 2 pours", "look", "next", "villages 3", "help", "quit"]
-  for line in village.start.candidate_moves().map(move => spelling(move, village)) + others {
+  for line in village.start.candidate_moves().map(move => village.spelling(move)) + others {
     meaning = parse(line, village, village.start)
     misread = shortenings(line).first_where(short => {
       command = parse(short, village, village.start) catch _ { return true }

@@ -1,5 +1,4 @@
 // The journal's text. Each Progress has just one spelling, and nothing else is read.
-import ./commands { spelling }
 import ./position { Move }
 import ./progress { Progress }
 import ./villages
@@ -23,7 +22,7 @@ pub fn encode(progress: Progress) -> Text {
 }
 
 fn route(number: villages.Number, moves: [Move]) -> Text {
-  moves.map(move => spelling(move, villages.numbered(number))).join(", ")
+  moves.map(move => villages.numbered(number).spelling(move)).join(", ")
 }
 
 pub fn decode(contents: [u8]) -> Progress {
@@ -65,7 +64,7 @@ fn read_place(line: Str) -> villages.Number? {
 // This doesn't use commands.parse, which also takes words that are cut short or left out.
 fn read_route(number: villages.Number, spelled: Str) -> List<Move>? {
   village = villages.numbered(number)
-  known = Map.of(village.start.candidate_moves(), move => (spelling(move, village), move))
+  known = Map.of(village.start.candidate_moves(), move => (village.spelling(move), move))
   var moves = List<Move>()
   for words in spelled.split_text(", ") { moves.push(try known.get(words)) }
 

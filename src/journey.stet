@@ -29,7 +29,7 @@ fn Journey.village(self) -> read Village {
   villages.numbered(@number())
 }
 
-pub fn Journey.greeting(self) -> Text { "{screen.welcome}\n\n{screen.arrival(@number(), @game)}" }
+pub fn Journey.greeting(self) -> Text { screen.greeting(@number(), @game) }
 
 pub fn Journey.respond(edit self, line: [u8]) -> Text {
   claim terminates
@@ -78,7 +78,7 @@ pub fn Journey.respond(edit self, line: [u8]) -> Text {
     :help => screen.help()
     :quit => {
       @is_over = true
-      "Goodbye."
+      screen.goodbye
     }
   }
 }
@@ -92,7 +92,7 @@ fn Journey.make_several(edit self, parts: [Text]) -> Text {
   proved require parts.size > 0
 
   moves = route.read(parts, @village(), @game.position()) catch e {
-    return "Move {e.number}: {e.message}"
+    return screen.bad_move(e.number, e.message)
   }
 
   @play(moves)
@@ -135,9 +135,7 @@ fn Journey.play(edit self, moves: [Move]) -> Text {
 
   @progress.record(@game)
   passages.push(screen.square(village, @game))
-  if @game.position().is_won() {
-    passages.push("\n{screen.victory(village, @game)}\n{screen.way_onward(@progress)}")
-  }
+  if @game.position().is_won() { passages.push(screen.victory(village, @game, @progress)) }
 
   proof joined_has_each(passages, "\n")
   passages.join("\n")
@@ -155,12 +153,12 @@ fn Journey.undo(edit self, pours: Int) -> Text {
   claim @game.pours() <= was.game.pours()
   claim if @game != was.game { @is_shown_in(result) }
 
-  if @game.pours() == 0 { return "You haven't poured anything yet." }
-  if pours > @game.pours() { return "You've only made {screen.pours(@game.pours())}." }
+  if @game.pours() == 0 { return screen.nothing_to_undo }
+  if pours > @game.pours() { return screen.too_few_to_undo(@game) }
   proof agrees_with_its_moves(@number(), @game)
   @game.rewind(@game.pours() - pours)
   @progress.record(@game)
-  "You take back {screen.pours(pours)}.\n{screen.square(@village(), @game)}"
+  screen.undone(@village(), @game, pours)
 }
 
 fn Journey.walk_on(edit self) -> Text {

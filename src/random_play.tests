@@ -1,5 +1,4 @@
 // The steps that the tests of random play are made of, and what a player types for each.
-import ./commands { spelling }
 import ./journey { Journey }
 import ./position { Move, Position }
 import ./progress { Progress }
@@ -57,7 +56,7 @@ pub fn lines_for(step: Step, journey: Journey) -> List<Text> {
   village = villages.numbered(journey.progress.number)
   match step {
     :best_move | :rest_of_win | :allowed_move(_) | :any_move(_) =>
-      moves_for(step, position_in(journey.progress)).map(move => spelling(move, village))
+      moves_for(step, position_in(journey.progress)).map(move => village.spelling(move))
     :serve_by_name(choice) =>
       pick(village.vessel_names + village.villager_names, choice).map(name => "serve {name}")
     :take_hint => {

@@ -180,7 +180,7 @@ test "a refused line never says to walk on while someone is waiting" {
   village = villages.numbered(number)
   var journey = new_journey(number)
   best = parts_for(:rest_of_win, journey)
-  others = village.start.candidate_moves().map(move => commands.spelling(move, village))
+  others = village.start.candidate_moves().map(move => village.spelling(move))
     + (village.vessel_names + village.villager_names).map(name => "serve {name}")
     + commands.Verb.all.map(verb => "{verb.name}")
     + ["r", "dance"]

@@ -1,17 +1,23 @@
 // What the player reads. Each function returns whole lines, without a final line break.
 import unicode
-import ./commands { Verb, cups, spelling }
+import ./commands { Verb, cups }
 import ./game { Game, cannot_be_won }
 import ./outgrowing { Notice, is_notice_due, is_too_big_to_brim, notice }
 import ./position { Move, Position, Refusal }
 import ./progress { Progress }
 import ./villages { Village }
 
-pub const welcome = """
+const welcome = """
   THE GROWING THIMBLE
   Serve each villager exactly what they ask for, before the spring runs dry.
   Try "fill thimble", or type help.
   """
+
+pub fn greeting(number: villages.Number, game: Game) -> Text {
+  "{welcome}\n\n{arrival(number, game)}"
+}
+
+pub const goodbye = "Goodbye."
 
 pub fn help() -> Text {
   rules = """
@@ -208,20 +214,30 @@ fn refusal(village: Village, position: Position, reason: Refusal) -> Text {
 
 pub const already_won = "Everyone here has been served. Type next to walk on."
 
+// The reply to a line of several moves that's refused.
+pub fn bad_move(move_number: Int, message: Str) -> Text { "Move {move_number}: {message}" }
+
 // A refused line wins nothing, so a part that follows its winning move gets this instead.
 pub fn would_win(move_number: Int) -> Text {
   "Move {move_number} would win, so end the line there. No move was made."
 }
 
+pub const nothing_to_undo = "You haven't poured anything yet."
+
+pub fn too_few_to_undo(game: Game) -> Text { "You've only made {pours(game.pours())}." }
+
+pub fn undone(village: Village, game: Game, count: Int) -> Text {
+  "You take back {pours(count)}.\n{square(village, game)}"
+}
+
 pub fn hint(village: Village, game: Game) -> Text {
   route = game.best_route() else return hopeless(game)
   move = route.first() else return already_won
-  "Try: {spelling(move, village)}. You can finish in {pours(route.size)} from here."
+  "Try: {village.spelling(move)}. You can finish in {pours(route.size)} from here."
 }
 
-pub fn pours(count: Int) -> Text { count.with_noun("pour", "pours") }
-
-pub fn victory(village: Village, game: Game) -> Text {
+// This goes under the square, and begins with a blank line.
+pub fn victory(village: Village, game: Game, progress: Progress) -> Text {
   over_par = game.pours() - par(game)
   score = if over_par == 0 {
     "That's par: it can't be done in fewer."
@@ -230,8 +246,10 @@ pub fn victory(village: Village, game: Game) -> Text {
   }
 
   """
+
     {village.name} is served, in {game.pours()} pours. {score}
     {thimble_fate(game.position().vessels[0].capacity)}
+    {way_onward(progress)}
     """
 }
 
@@ -244,7 +262,7 @@ table thimble_fate(capacity: Int) -> Str {
 }
 
 // Says what there's left to do after a win.
-pub fn way_onward(progress: Progress) -> Text {
+fn way_onward(progress: Progress) -> Text {
   if progress.bests.size < villages.count {
     return "Type next to walk on, or restart to try again."
   }
@@ -276,3 +294,5 @@ fn standing(progress: Progress, number: villages.Number) -> Text {
 
   parts.join(", ")
 }
+
+fn pours(count: Int) -> Text { count.with_noun("pour", "pours") }

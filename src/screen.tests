@@ -143,7 +143,7 @@ fn Account.square(self) -> List<Text> {
 
 // Makes the move in both. The spacing of the columns, and a win's score, are left to other tests.
 fn expect_same_move(edit journey: Journey, edit account: Account, move: Move) {
-  printed = journey.respond(spelling(move, account.village)).cut_text("\n\n").0.lines()
+  printed = journey.respond(account.village.spelling(move)).cut_text("\n\n").0.lines()
   expect printed.map(line => line.words().list().join(" ")) == account.make(move)
 }
 
@@ -206,6 +206,6 @@ test "a vessel holds whatever a reply says that it holds" (
   var journey = new_journey(number), position = copy village.start
   for move in moves + bailing {
     position = position.after(move) else position
-    expect_true_contents(journey.respond(spelling(move, village)), village, position)
+    expect_true_contents(journey.respond(village.spelling(move)), village, position)
   }
 }

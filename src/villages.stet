@@ -1,6 +1,6 @@
 // The puzzles, easiest first. A tailor with a hole in her pocket drops a new thimble in each
 // village.
-import ./position { Cups, Position, Vessel, Villager }
+import ./position { Cups, Move, Position, Vessel, Villager }
 
 // The names are in the same order as the position's vessels and villagers.
 pub data Village {
@@ -9,6 +9,17 @@ pub data Village {
   vessel_names: List<Text>,
   villager_names: List<Text>,
   start: Position,
+}
+
+// The line that would make this move. Journals are written in it, so it can't be reworded.
+pub fn Village.spelling(self, move: Move) -> Text {
+  names = @vessel_names
+  match move {
+    :fill(vessel) => "fill {names[vessel]}"
+    :pour(source, receiver) => "pour {names[source]} into {names[receiver]}"
+    :empty(vessel) => "empty {names[vessel]}"
+    :serve(vessel, villager) => "serve {names[vessel]} to {@villager_names[villager]}"
+  }
 }
 
 fn village(
