@@ -20,24 +20,37 @@ pub type Command =
   | help
   | quit
 
-// A message never repeats what was typed, so it's safe to print.
-pub data Misunderstood { message: Text }
+// Why a line is no command. None holds what was typed, so a message about it is safe to print.
+pub type Misunderstood =
+  | too_long
+  | unknown_verb
+  | wrong_form(Verb)
+  | restart_cut_short
+  | not_a_move  // It's one of a line's several parts.
+  | unknown_vessel
+  | unknown_villager
+  | unknown_name  // It's neither a vessel's nor a villager's.
+  | unknown_village
+  // These are for a serving with one name, whose other half can't be found.
+  | nobody_wants(vessel: Int)
+  | already_served(villager: Int)
+  | no_vessel_for(villager: Int)
+  | several_vessels_for(villager: Int)
 
 // A word that could begin several of these means the first, so "h" never gives away a hint.
-pub table Verb | usage: Str                 | purpose: Str {
-  fill         | "fill VESSEL"              | "fill it from the spring"
-  pour         | "pour VESSEL into VESSEL"  | "pour until one is empty or the other is full"
-  empty        | "empty VESSEL"             | "tip it out on the ground, for good"
-  serve        | "serve VESSEL to VILLAGER" | "hand over an exact amount (one name will do)"
-  undo         | "undo [NUMBER]"            | "take back the last pour, or several"
-  restart      | "restart"                  | "take back all of them"
-  look         | "look"                     | "show the square again"
-  next         | "next"                     | "walk on to the next village"
-  villages     | "village [NUMBER]"         | "list the villages, or go to one"
-  help         | "help"                     | "show this"
-  hint         | "hint"                     | "show the best pour from here"
-  quit         | "quit"                     | "leave the game"
-}
+pub type Verb =
+  | fill
+  | pour
+  | empty
+  | serve
+  | undo
+  | restart
+  | look
+  | next
+  | villages
+  | help
+  | hint
+  | quit
 
 // Whether a move is allowed is left to the rules. The position only fills in a serving's other
 // half.
@@ -45,11 +58,7 @@ pub fn parse(line: [u8], village: Village, position: Position) -> Command {
   // A restart can't be undone, so no slip of the finger is taken for one.
   claim if succeeds and result is :restart { is_just("restart", line.utf8_lossy()) }
 
-  if line.size > max_line_bytes {
-    fail Misunderstood {
-      message: "That line is too long, so nothing was done. Type it in shorter pieces.",
-    }
-  }
+  if line.size > max_line_bytes { fail Misunderstood.too_long }
 
   parts = parts_of(line.utf8_lossy())
   if parts.size > 1 { return :make_several(parts) }
@@ -72,7 +81,7 @@ pub fn parse_move(text: Str, village: Village, position: Position) -> Move {
     return move
   }
 
-  fail Misunderstood { message: "Only moves can share a line." }
+  fail Misunderstood.not_a_move
 }
 
 // True if that's the line's only word, in capitals or not, apart from commas and "the".
@@ -93,8 +102,7 @@ fn words_of(text: Str) -> List<Text> {
 fn is_meaningful(word: Str) -> Bool { not word.equals_no_case_ascii("the") }
 
 fn verb_named(word: Str) -> Verb {
-  Verb.all.first_where(known => known.name.starts_with(word))
-    else fail Misunderstood { message: "I don't know that command. Type help for the list." }
+  Verb.all.first_where(known => known.name.starts_with(word)) else fail Misunderstood.unknown_verb
 }
 
 fn parse_part(text: Str, village: Village, position: Position) -> Command {
@@ -107,15 +115,13 @@ fn parse_part(text: Str, village: Village, position: Position) -> Command {
       :make(:pour(vessel_named(source, village), vessel_named(receiver, village)))
     (:empty, [name]) => :make(:empty(vessel_named(name, village)))
     (:serve, [name]) => :make(serving_by_one_name(name, village, position))
-    (:serve, ["to", name]) => :make(serving_to(villager_named(name, village), village, position))
+    (:serve, ["to", name]) => :make(serving_to(villager_named(name, village), position))
     (:serve, names) if both_ends(names) is some((vessel, villager)) =>
       :make(:serve(vessel_named(vessel, village), villager_named(villager, village)))
     (:undo, []) => :undo(1)
     (:undo, amount) if pours_in(amount) is some(pours) => :undo(pours)
     (:restart, []) if first == "restart" => :restart
-    (:restart, []) => fail Misunderstood {
-      message: "To take back every pour, type restart in full.",
-    }
+    (:restart, []) => fail Misunderstood.restart_cut_short
     (:hint, []) => :hint
     (:look, []) => :look
     (:next, []) => :next
@@ -123,7 +129,7 @@ fn parse_part(text: Str, village: Village, position: Position) -> Command {
     (:villages, [word]) => :visit(village_numbered(word))
     (:help, _) => :help
     (:quit, []) => :quit
-    else => fail Misunderstood { message: "Say it like this: {verb.usage}" }
+    else => fail Misunderstood.wrong_form(verb)
   }
 }
 
@@ -150,58 +156,41 @@ fn find_name(word: Str, names: [Text]) -> Int? {
 }
 
 fn vessel_named(word: Str, village: Village) -> Int {
-  find_name(word, village.vessel_names)
-    else fail Misunderstood { message: "Name a vessel there: {village.vessel_names.join(", ")}." }
+  find_name(word, village.vessel_names) else fail Misunderstood.unknown_vessel
 }
 
 fn villager_named(word: Str, village: Village) -> Int {
-  find_name(word, village.villager_names) else fail Misunderstood {
-    message: "Name a villager there: {village.villager_names.join(", ")}.",
-  }
+  find_name(word, village.villager_names) else fail Misunderstood.unknown_villager
 }
 
 fn village_numbered(word: Str) -> villages.Number {
   if word.to_int() is some(typed) and villages.Number.of(typed) is some(number) { return number }
-  fail Misunderstood { message: "The villages are numbered from 1 to {villages.count}." }
+  fail Misunderstood.unknown_village
 }
 
 fn serving_by_one_name(word: Str, village: Village, position: Position) -> Move {
   if find_name(word, village.vessel_names) is some(vessel) {
     water = position.vessels[vessel].water
     villager = position.villagers.find_where(each => not each.is_served and each.wants == water)
-      else fail Misunderstood {
-        message: "The {village.vessel_names[vessel]} holds {cups(water)}, and nobody is waiting for that.",
-      }
+      else fail Misunderstood.nobody_wants(vessel)
 
     return :serve(vessel, villager)
   }
 
-  villager = find_name(word, village.villager_names) else {
-    names = village.vessel_names + village.villager_names
-    fail Misunderstood { message: "Name a vessel or a villager there: {names.join(", ")}." }
-  }
-
-  serving_to(villager, village, position)
+  villager = find_name(word, village.villager_names) else fail Misunderstood.unknown_name
+  serving_to(villager, position)
 }
 
-fn serving_to(villager: Int, village: Village, position: Position) -> Move {
-  name = village.villager_names[villager]
-  if position.villagers[villager].is_served {
-    fail Misunderstood { message: "{name} has already been served." }
-  }
+fn serving_to(villager: Int, position: Position) -> Move {
+  if position.villagers[villager].is_served { fail Misunderstood.already_served(villager) }
 
   wants = position.villagers[villager].wants
-  vessel = position.vessels.find_where(each => each.water == wants) else fail Misunderstood {
-    message: "{name} wants exactly {cups(wants)}, and no vessel holds that.",
-  }
+  vessel = position.vessels.find_where(each => each.water == wants)
+    else fail Misunderstood.no_vessel_for(villager)
 
   if position.vessels.count(each => each.water == wants) > 1 {
-    fail Misunderstood {
-      message: "More than one vessel holds {cups(wants)}. Say which: {Verb.serve.usage}",
-    }
+    fail Misunderstood.several_vessels_for(villager)
   }
 
   :serve(vessel, villager)
 }
-
-pub fn cups(count: Int) -> Text { count.with_noun("cup", "cups") }

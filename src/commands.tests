@@ -1,14 +1,26 @@
 import ./position { Cups, Vessel }
+import ./screen
 import ./villages
 
 // Nether Puddle has a thimble of 3 and a jug of 4. Dunstan wants 1 cup, and Edith 5.
-fn read(line: Str, thimble: Cups = 0, jug: Cups = 0, is_dunstan_served: Bool = false) -> Command {
-  village = villages.all[1]
-  var position = village.start
+fn square(thimble: Cups, jug: Cups, is_dunstan_served: Bool) -> Position {
+  var position = villages.all[1].start
   position.vessels[0].water = thimble
   position.vessels[1].water = jug
   position.villagers[0].is_served = is_dunstan_served
-  parse(line, village, position)
+  position
+}
+
+fn read(line: Str, thimble: Cups = 0, jug: Cups = 0) -> Command {
+  parse(line, villages.all[1], square(thimble, jug, is_dunstan_served: false))
+}
+
+// What the player is told, if the line isn't understood.
+fn advice(line: Str, thimble: Cups = 0, jug: Cups = 0, is_dunstan_served: Bool = false) -> Text? {
+  village = villages.all[1]
+  position = square(thimble, jug, is_dunstan_served)
+  _ = parse(line, village, position) catch e { return screen.advice(village, position, e) }
+  none
 }
 
 test "a move can be spelled out or cut short, in either case" {
@@ -41,48 +53,22 @@ test "either name finds its partner, for any vessel and villager in any village"
 }
 
 test "a serving isn't guessed at" {
-  expect read("serve jug", jug: 2) fails Misunderstood {
-    message: "The jug holds 2 cups, and nobody is waiting for that.",
-  }
-
-  expect read("serve jug", jug: 1, is_dunstan_served: true) fails Misunderstood {
-    message: "The jug holds 1 cup, and nobody is waiting for that.",
-  }
-
-  expect read("serve dunstan", is_dunstan_served: true) fails Misunderstood {
-    message: "Dunstan has already been served.",
-  }
-
-  expect read("serve edith") fails Misunderstood {
-    message: "Edith wants exactly 5 cups, and no vessel holds that.",
-  }
-
-  expect read("serve dunstan", thimble: 1, jug: 1) fails Misunderstood {
-    message: "More than one vessel holds 1 cup. Say which: serve VESSEL to VILLAGER",
-  }
+  expect advice("serve jug", jug: 2) == "The jug holds 2 cups, and nobody is waiting for that."
+  expect advice("serve jug", jug: 1, is_dunstan_served: true)
+    == "The jug holds 1 cup, and nobody is waiting for that."
+  expect advice("serve dunstan", is_dunstan_served: true) == "Dunstan has already been served."
+  expect advice("serve edith") == "Edith wants exactly 5 cups, and no vessel holds that."
+  expect advice("serve dunstan", thimble: 1, jug: 1)
+    == "More than one vessel holds 1 cup. Say which: serve VESSEL to VILLAGER"
 }
 
 test "a line that makes no sense gets advice" {
-  expect read("dance") fails Misunderstood {
-    message: "I don't know that command. Type help for the list.",
-  }
-
-  expect read(each("fill", "fill thimble from jug")) fails Misunderstood {
-    message: "Say it like this: fill VESSEL",
-  }
-
-  expect read("pour jug from thimble") fails Misunderstood {
-    message: "Say it like this: pour VESSEL into VESSEL",
-  }
-
-  expect read("fill bath") fails Misunderstood { message: "Name a vessel there: thimble, jug." }
-  expect read("serve jug to zed") fails Misunderstood {
-    message: "Name a villager there: Dunstan, Edith.",
-  }
-
-  expect read("serve zed") fails Misunderstood {
-    message: "Name a vessel or a villager there: thimble, jug, Dunstan, Edith.",
-  }
+  expect advice("dance") == "I don't know that command. Type help for the list."
+  expect advice(each("fill", "fill thimble from jug")) == "Say it like this: fill VESSEL"
+  expect advice("pour jug from thimble") == "Say it like this: pour VESSEL into VESSEL"
+  expect advice("fill bath") == "Name a vessel there: thimble, jug."
+  expect advice("serve jug to zed") == "Name a villager there: Dunstan, Edith."
+  expect advice("serve zed") == "Name a vessel or a villager there: thimble, jug, Dunstan, Edith."
 }
 
 test "h means help, and a hint takes two letters" {
@@ -97,13 +83,8 @@ test "every move's spelling reads back as that move" {
 }
 
 test "an early into doesn't turn a pour around, or spill the vessel that it names" {
-  expect read("pour into the jug the thimble") fails Misunderstood {
-    message: "Say it like this: pour VESSEL into VESSEL",
-  }
-
-  expect read("empty into the jug") fails Misunderstood {
-    message: "Say it like this: empty VESSEL",
-  }
+  expect advice("pour into the jug the thimble") == "Say it like this: pour VESSEL into VESSEL"
+  expect advice("empty into the jug") == "Say it like this: empty VESSEL"
 }
 
 // The names that the water leaves and reaches. The spring and the ground have none.
@@ -181,9 +162,7 @@ test "restart has to be spelled in full, in capitals or not" {
   expect read(each("restart", "RESTART", " Restart ", "restart,", "the restart")) == :restart
 
   short = "restart"[..each(1..=6)]
-  expect read(each("{short}", short.upper_ascii(), ", the {short},")) fails Misunderstood {
-    message: "To take back every pour, type restart in full.",
-  }
-
-  expect read("{short} 2") fails Misunderstood { message: "Say it like this: restart" }
+  expect advice(each("{short}", short.upper_ascii(), ", the {short},"))
+    == "To take back every pour, type restart in full."
+  expect advice("{short} 2") == "Say it like this: restart"
 }

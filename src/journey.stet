@@ -63,7 +63,10 @@ pub fn Journey.respond(edit self, line: [u8]) -> Text {
   // say "Hopeless" of a game that isn't.
   claim if @game != was.game { @is_shown_in(result) }
 
-  command = commands.parse(line, @village(), @game.position()) catch e { return e.message }
+  command = commands.parse(line, @village(), @game.position()) catch e {
+    return screen.advice(@village(), @game.position(), e)
+  }
+
   match command {
     :make(move) => @make(move)
     :make_several(parts) => @make_several(parts)

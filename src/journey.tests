@@ -77,13 +77,6 @@ test "an arrival tells that village's own tale" {
     """
 }
 
-test "help has a line for each command" {
-  verb = each(commands.Verb.all)
-  expect reply(1, ["help"])
-    .lines()
-    .any(line => line.starts_with("  {verb.usage}  ") and line.ends_with(verb.purpose))
-}
-
 test "help ends by saying how to join moves, and how to keep a journal" {
   expect reply(1, ["help"]).ends_with("""
     the jug.

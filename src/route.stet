@@ -33,7 +33,7 @@ pub fn read(parts: [Text], village: Village, start: Position) -> List<Move> {
     if at > 0 and position.is_won() { fail BadMove { number, message: screen.would_win(at) } }
 
     move = commands.parse_move(words, village, position) catch e {
-      fail BadMove { number, message: e.message }
+      fail BadMove { number, message: screen.advice(village, position, e) }
     }
 
     if screen.objection(village, position, move) is some(message) {

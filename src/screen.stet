@@ -1,6 +1,6 @@
 // What the player reads. Each function returns whole lines, without a final line break.
 import unicode
-import ./commands { Verb, cups }
+import ./commands { Misunderstood, Verb }
 import ./game { Game, cannot_be_won }
 import ./outgrowing { Notice, is_notice_due, is_too_big_to_brim, notice }
 import ./position { Move, Position, Refusal }
@@ -25,7 +25,7 @@ pub fn help() -> Text {
     An enchanted vessel grows each time it's filled to the brim, and never shrinks.
     Every fill, pour, emptying and serving counts as one pour. Par is the fewest.
     """
-  rows: List<List<Text>> = Verb.all.map(verb => ["  {verb.usage}", verb.purpose])
+  rows: List<List<Text>> = Verb.all.map(verb => ["  {usage(verb)}", purpose(verb)])
   """
     {rules}
 
@@ -35,6 +35,36 @@ pub fn help() -> Text {
     Commas join moves: "f j, p j t" fills the jug, then pours it into the thimble.
     To keep your progress, start the game with --journal FILE.
     """
+}
+
+table usage(verb: Verb) -> Str {
+  :fill     => "fill VESSEL"
+  :pour     => "pour VESSEL into VESSEL"
+  :empty    => "empty VESSEL"
+  :serve    => "serve VESSEL to VILLAGER"
+  :undo     => "undo [NUMBER]"
+  :restart  => "restart"
+  :look     => "look"
+  :next     => "next"
+  :villages => "village [NUMBER]"
+  :help     => "help"
+  :hint     => "hint"
+  :quit     => "quit"
+}
+
+table purpose(verb: Verb) -> Str {
+  :fill     => "fill it from the spring"
+  :pour     => "pour until one is empty or the other is full"
+  :empty    => "tip it out on the ground, for good"
+  :serve    => "hand over an exact amount (one name will do)"
+  :undo     => "take back the last pour, or several"
+  :restart  => "take back all of them"
+  :look     => "show the square again"
+  :next     => "walk on to the next village"
+  :villages => "list the villages, or go to one"
+  :help     => "show this"
+  :hint     => "show the best pour from here"
+  :quit     => "leave the game"
 }
 
 pub fn arrival(number: villages.Number, game: Game) -> Text {
@@ -189,6 +219,35 @@ fn warning(name: Str, position: Position) -> Text {
   "Warning: the {name} has outgrown its usefulness."
 }
 
+// Says why a line, or a part of one, wasn't understood in that position.
+pub fn advice(village: Village, position: Position, reason: Misunderstood) -> Text {
+  match reason {
+    :too_long => "That line is too long, so nothing was done. Type it in shorter pieces."
+    :unknown_verb => "I don't know that command. Type help for the list."
+    :wrong_form(verb) => "Say it like this: {usage(verb)}"
+    :restart_cut_short => "To take back every pour, type restart in full."
+    :not_a_move => "Only moves can share a line."
+    :unknown_vessel => "Name a vessel there: {village.vessel_names.join(", ")}."
+    :unknown_villager => "Name a villager there: {village.villager_names.join(", ")}."
+    :unknown_name => {
+      names = village.vessel_names + village.villager_names
+      "Name a vessel or a villager there: {names.join(", ")}."
+    }
+    :unknown_village => "The villages are numbered from 1 to {villages.count}."
+    :nobody_wants(vessel) => {
+      held = cups(position.vessels[vessel].water)
+      "The {village.vessel_names[vessel]} holds {held}, and nobody is waiting for that."
+    }
+    :already_served(villager) => refusal(village, position, :already_served(villager))
+    :no_vessel_for(villager) =>
+      "{exact_wish(village, position, villager)}, and no vessel holds that."
+    :several_vessels_for(villager) => {
+      wanted = cups(position.villagers[villager].wants)
+      "More than one vessel holds {wanted}. Say which: {usage(:serve)}"
+    }
+  }
+}
+
 // Says why the move can't be made, or returns none if it can.
 pub fn objection(village: Village, position: Position, move: Move) -> Text? {
   claim (result is none) == (not position.is_won() and position.refusal(move) is none)
@@ -206,10 +265,14 @@ fn refusal(village: Village, position: Position, reason: Refusal) -> Text {
     :is_full(vessel) => "The {village.vessel_names[vessel]} is already full."
     :already_served(villager) => "{village.villager_names[villager]} has already been served."
     :wrong_amount(vessel, villager) => {
-      wish = "{village.villager_names[villager]} wants exactly {cups(position.villagers[villager].wants)}"
+      wish = exact_wish(village, position, villager)
       "{wish}, and the {village.vessel_names[vessel]} holds {position.vessels[vessel].water}."
     }
   }
+}
+
+fn exact_wish(village: Village, position: Position, villager: Int) -> Text {
+  "{village.villager_names[villager]} wants exactly {cups(position.villagers[villager].wants)}"
 }
 
 pub const already_won = "Everyone here has been served. Type next to walk on."
@@ -294,5 +357,7 @@ fn standing(progress: Progress, number: villages.Number) -> Text {
 
   parts.join(", ")
 }
+
+fn cups(count: Int) -> Text { count.with_noun("cup", "cups") }
 
 fn pours(count: Int) -> Text { count.with_noun("pour", "pours") }

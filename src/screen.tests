@@ -1,6 +1,6 @@
 // Compares what's printed with a plain account of the same game. The account keeps its own history,
 // and relies only on the proved rules and search, so it shares nothing with the wording or notices.
-import ./helpers { new_journey }
+import ./helpers { new_journey, reply }
 import ./journey { Journey }
 import ./position { Vessel }
 import ./random_play { Choice, Steps, allowed_moves, first_wanted, moves_for }
@@ -177,8 +177,8 @@ test "a wandering game is told as the account tells it" (number: villages.Number
 }
 
 // Checks each "the jug holds 4" or "it holds water" against the vessel that was named last.
-fn expect_true_contents(reply: Str, village: Village, position: Position) {
-  words = reply.words().map(word => word.trim_chars(ascii_set(".,")))
+fn expect_true_contents(said: Str, village: Village, position: Position) {
+  words = said.words().map(word => word.trim_chars(ascii_set(".,")))
   var named: Int? = none
   for at, word in words {
     named = village.vessel_names.find_where(name => name == word) else named
@@ -208,4 +208,11 @@ test "a vessel holds whatever a reply says that it holds" (
     position = position.after(move) else position
     expect_true_contents(journey.respond(village.spelling(move)), village, position)
   }
+}
+
+test "help has a line for each command" {
+  verb = each(Verb.all)
+  expect reply(1, ["help"])
+    .lines()
+    .any(line => line.starts_with("  {usage(verb)}  ") and line.ends_with(purpose(verb)))
 }
