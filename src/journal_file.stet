@@ -12,13 +12,14 @@ pub type JournalFile {
   pub readonly saved: Progress?,  // This is none until a missing journal has been made.
 }
 
+// Each of these but the last leaves the journal as it was found.
 type Problem =
   | in_use
   | changed
   | wrong_line(Int)
   | cannot_open(FsError)
   | cannot_save(FsError)
-  | cannot_put_back(FsError)
+  | cannot_put_back(FsError)  // The journal is whole, but may have the change that failed to save.
 
 pub type Trouble { name: Path, problem: Problem }
 
@@ -88,30 +89,34 @@ pub fn JournalFile.keep(edit self, progress: Progress) {
   }
 
   if @saved == progress { return }
-  @check_unchanged() catch io.Error(e) {
-    fail Trouble { name: @name, problem: :cannot_save(e.reason) }
-  }
-
-  text = journal.encode(progress)
-  io.save(@path, text) catch e {
-    @put_back(text) catch _ {
-      fail Trouble { name: @name, problem: :cannot_put_back(e.reason) }
+  @check_and_save(progress) catch e {
+    problem: Problem = match e {
+      Problem(found) => found
+      io.Error(cause) => :cannot_save(cause.reason)
     }
 
-    fail Trouble { name: @name, problem: :cannot_save(e.reason) }
+    fail Trouble { name: @name, problem }
   }
 
   @saved = progress
 }
 
+fn JournalFile.check_and_save(self, progress: Progress) {
+  if @has_changed() { fail Problem.changed }
+
+  text = journal.encode(progress)
+  io.save(@path, text) catch e {
+    @put_back(text) catch _ { fail Problem.cannot_put_back(e.reason) }
+    fail e
+  }
+}
+
 // The lock only keeps out other runs, and only while its file lasts.
-fn JournalFile.check_unchanged(self) {
+fn JournalFile.has_changed(self) -> Bool {
   known = @saved.map(progress => journal.encode(progress))
 
   // A link may have been replaced since it was followed, so both names count.
-  if holds_other_than(known, @path) or holds_other_than(known, @name) {
-    fail Trouble { name: @name, problem: :changed }
-  }
+  holds_other_than(known, @path) or holds_other_than(known, @name)
 }
 
 // A file that's missing holds nothing that a save could lose.
