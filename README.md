@@ -1,16 +1,36 @@
 # The Growing Thimble
 
-A pouring puzzle for the terminal. Serve each villager an exact amount from a limited spring, with a
-few ordinary jugs and a thimble that grows each time it's filled to the brim. There are twelve
-villages. The game gives a par for each, says when a vessel has stopped growing, warns you when one
-has outgrown its usefulness, and tells you as soon as a position is hopeless.
+The Growing Thimble is a pouring puzzle for the terminal. In each of twelve villages, you serve
+every villager an exact amount of water from a limited spring. You have a few ordinary jugs and an
+enchanted thimble, which grows each time it's filled to the brim, so every measurement changes what
+you can measure next.
 
-    stet build
-    tmp/main                        # starts in the first village
-    tmp/main 2                      # or in another
-    tmp/main --journal thimble.txt  # keeps your games and scores between runs
+## How to play
+Build the game with `stet build`. Then `tmp/main` starts it in the first village, and `tmp/main 2`
+in the second. You type a command on each line. This example types two for you:
 
-In the second village, `fill jug` and then `pour jug into thimble` gives:
+    printf 'fill jug\npour jug into thimble\n' | tmp/main 2
+
+It prints:
+
+    THE GROWING THIMBLE
+    Serve each villager exactly what they ask for, before the spring runs dry.
+    Try "fill thimble", or type help.
+
+    == Nether Puddle (village 2 of 12) ==
+    Another square, another thimble, and it's already too big for Dunstan.
+    But what stays behind in a jug after a pour is a measure too.
+
+      thimble  0 of 3  [...]   grows by 1
+      jug      0 of 4  [....]
+      Spring: 7 cups. Pours: 0, par 6.
+      Dunstan wants 1, Edith wants 5.
+
+    You draw 4 cups into the jug.
+      thimble  0 of 3  [...]   grows by 1
+      jug      4 of 4  [~~~~]
+      Spring: 3 cups. Pours: 1, par 6.
+      Dunstan wants 1, Edith wants 5.
 
     You pour 3 cups from the jug into the thimble.
     The thimble brims, shivers, and grows from 3 to 4 cups!
@@ -19,23 +39,23 @@ In the second village, `fill jug` and then `pour jug into thimble` gives:
       Spring: 3 cups. Pours: 2, par 6.
       Dunstan wants 1, Edith wants 5.
 
-The moves are `fill`, `pour`, `empty` and `serve`, and each counts as one pour. There are also
-`undo`, `restart`, `hint`, `look`, `next`, `villages`, `help` and `quit`. Words can be cut short, so
-`p j t` is the pour above. Only `restart`, which can't be undone, has to be spelled in full. Each
-village keeps its game when you walk on, unless you've won it.
+The moves are `fill`, `pour`, `empty` and `serve`, so `serve jug to Dunstan` could come next. Each
+counts as one pour, and par is the fewest pours that can win the village. The game tells you as soon
+as a position is hopeless. It also gives you a notice when a vessel has stopped growing, or a
+warning if the game is lost and the vessel has outgrown its usefulness.
 
-Commas join moves, as in `f j, p j t`, so you can type an opening in one go or paste a route from
-your journal. Each move is told and counts as one pour, and the square is shown once. If any part is
-wrong, none is made, and the reply names the first: "Move 1: The jug is empty." Only moves can share
-a line, and a winning move has to be its last.
+If you're stuck, `hint` gives the best move, `undo` takes back a pour, and `restart` takes back all
+of them. `next` walks on, `villages` lists your scores, and `help` shows every command. Each village
+keeps its game when you leave, unless you've won it.
 
-A line can have up to 4,000 bytes, not counting its ending. A longer one is refused whole, since a
-terminal may have cut it short, so paste a very long route in pieces. The journal's own lines can be
-of any length.
+Words can be cut short, except for `restart`, and commas join moves. So `f j, p j t` makes both of
+the moves above. If any part of such a line is wrong, none of it is made. A line of more than 4,000
+bytes is refused, since a terminal may have cut it short, so paste a very long route in pieces.
 
-## The journal
-With `--journal FILE`, each change is saved before its reply, and the next run picks up where you
-stopped. Without it, no file is touched. The journal is text, so you can read your best routes:
+## Keeping your progress
+Start the game with `tmp/main --journal thimble.txt`, and the next run with that journal picks up
+where you stopped. Without `--journal`, no file is touched. The journal is text, so you can read
+your best routes, and paste one back into the game:
 
     The Growing Thimble journal
     at 2
@@ -43,120 +63,72 @@ stopped. Without it, no file is touched. The journal is text, so you can read yo
     game 2: fill jug, pour jug into thimble
     end
 
-A file that play couldn't have written is refused, with the number of its first wrong line, and is
-left as it is. That, a journal that can't be read or saved, and one that another run is playing all
-stop the program with exit status 2. An empty FILE.lock stays beside the journal. Leave it alone
-during play, since it's what keeps a second run out.
-
-If something else changes the journal during play, the next line that needs saving gets no reply.
-The game says that the journal "has changed", leaves it untouched and stops with exit status 2.
-Start again to play on from what it now holds. Lines that change nothing are still answered, and a
-journal that was merely deleted is written afresh. A change at the very instant of a save may not be
-noticed, and can be lost, so quit before you restore a backup.
+The game stops with a message if the journal is damaged, can't be read or saved, is in use by
+another run, or is changed by something else during play. A change at the very instant of a save can
+be lost, so quit before you restore a backup. An empty file, here thimble.txt.lock, stays beside the
+journal. Leave it alone during play, since it's what keeps a second run out.
 
 ## What's proved
-The proofs cover what the game decides. Reading what you type, and putting each answer into words
-and numbers on the screen, are only tested. So is that the program never stops on an internal error,
-such as a sum that overflows 64 bits.
-
-For any puzzle, and not just for the twelve:
-- No move makes water appear or vanish, even when a vessel grows.
-- A fill or a pour stops exactly when its source is empty or its receiver is full.
-- An enchanted vessel grows just when a move fills it to the brim. No move shrinks a vessel, or
-  grows an ordinary one.
+The proofs cover what the game decides. These hold for any puzzle, and not just for the twelve:
+- No move makes water appear or vanish, and a fill or a pour stops exactly when its source is empty
+  or its receiver is full.
+- An enchanted vessel grows just when a move fills it to the brim. No other vessel grows, and none
+  shrinks.
 - A villager is served at most once, and only with the exact amount.
-- The "Hopeless" notice is only ever made for a position from which no sequence of moves, however
-  long, serves everyone.
 - Par can be made and can't be beaten, and the route that hints come from is a shortest win.
-- The search for a win always ends. That it's quick is only tested.
-- A vessel that's found to be too big to brim again is never full again, whatever moves follow. Any
-  other enchanted vessel that has room can still be made to grow, up to a size of 2^48 cups.
-- A move earns a vessel a notice just when it makes that vessel too big to brim again, or loses the
-  game where an earlier size of that vessel would have saved it. The winning move earns none.
-- The warning that a vessel has outgrown its usefulness is only ever made for a position that can't
-  be won. A vessel is only found to have stopped growing in one that can.
-- When a warning wishes that a vessel could shrink back, the size is one that it had earlier in that
-  game. The puzzle could be won at that size, with any water that no longer fits put back in the
-  spring, and putting that water back wouldn't be enough by itself. The warning has the largest such
-  size, and the right amount of water.
+- A position is only found hopeless, or a vessel outgrown, when no sequence of moves can win.
+- A move that doesn't win earns a vessel a notice in just two cases. One is that the vessel has now
+  become too big to brim, and then it's never full again. The other is that the move has lost a game
+  which shrinking the vessel to an earlier size would save, and which putting back the water that
+  wouldn't fit couldn't save alone.
 
-For any line that's typed, at any point in a sitting:
-- A line that isn't understood, is refused or only asks for something leaves the game and the
-  scores as they were.
-- So does a line of more than 4,000 bytes, whatever it holds.
-- An allowed move is made and counts as one pour. Undo and restart give back the very positions
-  that came before. `next` goes to the nearest village ahead that's still thirsty.
-- No command but undo or restart takes pours from an unwon game, and a line is only read as a
-  restart if its one word is "restart" in full. Finding a line's words, and which lines mean undo,
-  are only tested.
-- A line of several moves is made whole or not at all. If it's accepted, each part is the move that
-  it would be by itself at that point, and counts as one pour. The game gains just those moves, in
-  order, and is scored by the same rule as for one move.
-- Such a line is refused just when a part isn't understood, isn't a move, can't be made or follows
-  the win. The part that's blamed is the first such one.
-- A village that was left unwon has the same position on your return, and the same pours to undo.
-  One that was left won starts afresh.
-- Nothing that's done in one village changes another's game or score.
-- Asking to travel leaves the position, the pours that can be undone and the scores as they were,
-  unless it leads to another village. It stays put just for `village N` in village N, and for `next`
-  in the last thirsty village.
-- A score changes only on a win, and only for that village. It's the fewest pours in which the
-  player has won there, so it's never below par. On a tie, the earlier route is kept.
-- The reply has every notice that a move earned, even a move in the middle of a line.
-- A line that changes the game is answered with the square as it stands afterward, and with the
-  notice that it's hopeless if it is.
+These hold for any line that you type:
 - Working out the reply never goes on forever.
+- A line that's too long, isn't understood, is refused or only asks for something changes nothing.
+- A line's moves are all made, in order, or none is. A refusal blames the first bad part.
+- Undo and restart give back the very positions that came before. No other command takes pours from
+  an unwon game, and nothing done in one village changes another's game or score.
+- `next` goes to the nearest village ahead that has no score, while there is one.
+- A score is the fewest pours in which you've won that village, so it's never below par.
+- The reply has every notice that the line's moves earned. If the game has changed, the reply shows
+  the square as it now stands, and says so if it's hopeless.
 
-For any journal:
-- Whatever a file holds, each game and score that comes from it is a list of moves that the rules
-  allow in that village, with none after a win, and each score's moves win. A won game is in the
-  village that you're in, and has a score that's no longer.
-- Setting up a sitting from a saved village, scores and games changes none of them.
+These hold for any journal:
+- Whatever a file holds, each game that's read from it is one that the rules allow, and each score
+  is a real win.
 - Saving comes before each reply is printed, and writes nothing if nothing has changed.
-- A change is only saved once the file has been found missing, or has been read again and found to
-  hold just the text of the progress that this run last read or saved.
-
-It isn't proved that you get your progress back. That the right progress goes into the right file,
-and is read back the same, is only tested.
+- A change is only saved once the file has been found missing, or found to hold just what this run
+  last read or saved.
 
 ## What's only tested
-- That the journal's text is spelled as above and reads back as the progress that was written, that
-  no other text is read, and which line is named. So getting the same game back after stopping is
-  tested, by stopping and starting before each line of random sittings.
-- That what's saved is the progress as it stands after each line, that it goes to FILE, and that a
-  run starts from that file and VILLAGE.
-- That a changed journal stops the game, and that an unchanged or deleted one doesn't. Random
-  sittings have their journal edited, restored, deleted or played by a second run between lines.
-- The lock, the messages, and what's in the journal after a kill, a power cut or a failing disk.
-  Those faults are simulated at each file operation, and a script kills the real program.
-- Reading a line as a command, which includes cutting it at its commas and skipping the blanks, and
-  the loop that reads lines and prints replies. That includes the reply to a line that's too long,
-  and that one of just 4,000 bytes is still read.
-- The wording and order of the reply to a line of moves. Random lines are compared with the same
-  moves typed one by one: the reply, the game, the scores and the journal's text.
-- That a refused line never tells you to walk on while someone is waiting.
-- Putting the answers into words and pictures, including the names and numbers in a vessel's notice
-  or the "Hopeless" one, the order of the notices, the announcement of growth, "You pick up where
-  you left off.", and the answer when travel goes nowhere. The replies to moves are compared with a
-  plain account of the game, on and just off each village's best route, and in random games.
-- That a reply has nothing in it besides what's due, that `look`, `hint` and `villages` speak of the
-  game in hand, and that a refusal gives the right reason.
-- That each village can be won, needs its enchantment, and starts with no vessel outgrown.
-- That replies are quick. In the twelve villages, a search for par or a hint meets at most 20,000
-  positions, and each search for a warning at most 150,000. With a win and 50 pours in each
-  village that allows so many, the start and a reply take under two seconds. That goes for lines of
-  up to 4,000 bytes: a script tries a full one that pours to and fro, and one that was picked for
-  its slow searches.
-- That no line crashes the game. Indexes and sums are checked at run time, and so is that a village
-  can be won, as can each position that led to a winnable one. A check that failed would stop the
-  program, and not give a wrong answer.
-
-The solver is also compared with a plain model that pours one cup at a time.
+- Reading your words as a command is only tested, and so is putting each answer into words, numbers
+  and pictures. That includes the reason for a refusal, the order of a reply, and that it has
+  nothing in it that isn't due. Random games are compared with a plain account of the same moves.
+- Getting your progress back is only tested, along with the lock and the journal's spelling. The
+  tests stop and start the game between lines, change its journal, kill it, and simulate power cuts
+  and a failing disk.
+- The twelve villages are tested to be winnable, and to need their enchantment.
+- Speed is only tested. With a win and up to 50 pours in each village, the start and a reply take
+  under two seconds.
+- It isn't proved that the game never stops on an internal error. Indexes and sums are checked as it
+  runs, so a mistake there would stop it and not give a wrong answer.
 
 ## The code
-The rules are in src/position.stet, the search in src/solver.stet and the puzzles in
-src/villages.stet. src/game.stet keeps one attempt's history, and src/outgrowing.stet decides the
-warnings. src/journey.stet answers each line, src/route.stet tries a line's moves before any is made,
-and src/screen.stet has the wording. src/progress.stet holds every village's game and score,
-src/journal.stet turns that into text and back, and src/journal_file.stet locks and saves the file.
-The longer proofs are in src/proofs/.
+NOTES.md has the exact rules, for whoever changes the game. To check a change, run
+`stet prove --thorough` and then `stet test --thorough --scripts`.
+
+| In src/ | What it does |
+|-|-|
+| position.stet, villages.stet | They hold the rules of pouring, and the twelve puzzles with their tales. |
+| solver.stet, game.stet | They search for the shortest win, and keep one attempt's history. |
+| outgrowing.stet | It decides which notice a move earns. |
+| commands.stet, route.stet | They read a line, and try its moves before any is made. |
+| main.stet, journey.stet | They take each line, and act on it. |
+| screen.stet | It words every reply. |
+| progress.stet, journal.stet | They hold every village's game and score, and turn those into text and back. |
+| journal_file.stet | It locks and saves the journal, and reports any trouble with it. |
+| specs/, proofs/ | They have the terms of the journey's claims, and the longer proofs. |
+| helpers.tests, random_play.tests | They have what the tests share. |
+
+The spec functions, `Account` in screen.tests and `Model` in solver.tests repeat the real code on
+purpose. Keep each apart from the code that it checks.
