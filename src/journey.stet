@@ -122,7 +122,7 @@ fn Journey.play(edit self, moves: [Move]) -> Text {
   for at, move in moves {
     invariant @game.moves == was.game.moves + moves[..at] and is_rewound(@game, at, was.game)
     invariant played(was.game.position(), moves[..at]) == @game.position()
-    invariant stops_at_a_win(@game)
+    invariant stops_at_a_win(@game)  // Only such a game can be recorded.
     invariant every pours in was.game.pours() + 1..=@game.pours() {
       any then: Game {
         is_stage_of(@game, pours, then)
